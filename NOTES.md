@@ -1,0 +1,20 @@
+# Notes
+
+## Open questions
+- **Can a wire run back toward the trunk?** SPEC.md gives a wire one route and one exit side, and
+  promises an order for every board. That only holds if routes run outward: two wires that each
+  join two tips of the tree can be forced to cross. So a route may start in any branch, but one
+  that turns back is refused.
+- **Which side does the first wire lie on?** SPEC.md doesn't say. Here wires lie side by side, and
+  the first one laid is leftmost, as seen facing away from the trunk's start.
+- **Does retaping run the job again?** SPEC.md says that a job runs exactly once, so it doesn't.
+  The flag stays until someone reports that the branch was retaped.
+- **Is a branch with no wires taped?** It has no last wire and no bundle, so it has no job.
+
+## Rules that must always hold
+1. The laying order has each wire exactly once.
+2. Within every branch, no two wires in the order cross at an exit.
+3. A branch's taping job never runs before all of its wires are down.
+4. A branch's job runs once its last wire is down, and never again, even if a wire is pulled and
+   laid again.
+5. A branch that loses a wire after it was taped is flagged, and stays flagged until it's retaped.

@@ -1,0 +1,6 @@
+// Orders a harness's wires for laying on a formboard, and runs each branch's taping job once its
+// last wire is down.
+
+pub module
+
+must be proved
