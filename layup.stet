@@ -4,3 +4,10 @@
 pub module
 
 must be proved
+
+import ./board
+
+pub type Board = board.Board
+pub type BoardError = board.BoardError
+pub type Side = board.Side
+pub type Wire = board.Wire

@@ -1,0 +1,79 @@
+// A formboard's tree of branches, and the wires that run through it.
+
+import ./tree { Tree }
+
+// Left and right are as seen facing away from the start of the trunk.
+pub type Side = left | right
+
+// A route names the branches that the wire runs through, going outward. The wire leaves the board
+// at the far end of the last one.
+pub data Wire { name: Text, route: List<Text>, exit: Side }
+
+pub type BoardError =
+  | repeated_branch(branch: Text)
+  | unknown_parent(branch: Text, parent: Text)
+  | repeated_wire(wire: Text)
+  | empty_route(wire: Text)
+  | unknown_branch(wire: Text, branch: Text)
+  | broken_route(wire: Text, from: Text, to: Text)
+
+BoardError is Shown {
+  fn text(self) -> Text {
+    match self {
+      :repeated_branch(branch) => "there's already a branch named {branch}"
+      :unknown_parent(branch, parent) => "branch {branch} leaves {parent}, which isn't on the board"
+      :repeated_wire(wire) => "there's already a wire named {wire}"
+      :empty_route(wire) => "wire {wire} has an empty route"
+      :unknown_branch(wire, branch) => "wire {wire} runs through {branch}, which isn't on the board"
+      :broken_route(wire, from, to) => "wire {wire} goes from {from} to {to}, which isn't its fork"
+    }
+  }
+}
+
+pub type Board { internal readonly tree: Tree, pub readonly wires: Map<Text, Wire> }
+  claim every name, wire in @wires { wire.name == name and @tree.is_route(wire.route) }
+
+// Makes a board that has only its trunk, which is the branch that all the others come from.
+pub fn Board.new(trunk: Str) -> Board {
+  claim result.wires.is_empty()
+
+  Board { tree: Tree.new(trunk), wires: Map() }
+}
+
+// Adds a fork at the far end of parent, to the right of the forks that it already has.
+pub fn Board.add_branch(edit self, name: Str, parent: Str) fails BoardError {
+  claim succeeds == ((old @tree).has(parent) and not (old @tree).has(name))
+  claim if succeeds { @tree.is_fork(parent, name) } else { identical(self, old self) }
+  claim identical(@wires, old @wires)
+
+  if @tree.has(name) { fail :repeated_branch(name) }
+  if not @tree.has(parent) { fail :unknown_parent(name, parent) }
+  @tree.add_fork(parent, name)
+}
+
+// Adds a wire, whose route has to be on the board already.
+pub fn Board.add_wire(edit self, name: Str, route: [Text], exit: Side) fails BoardError {
+  claim succeeds == (@tree.is_route(route) and not (old @wires).has(name))
+  claim if succeeds {
+    @wires.get(name) is some(wire) and wire.route == route and wire.exit == exit
+  } else {
+    identical(self, old self)
+  }
+
+  claim every other: Text {
+    other == name or @wires.get(other) == (old @wires).get(other)
+  }
+
+  claim identical(@tree, old @tree)
+
+  if @wires.has(name) { fail :repeated_wire(name) }
+  if route.is_empty() { fail :empty_route(name) }
+  for step, branch in route {
+    if not @tree.has(branch) { fail :unknown_branch(name, branch) }
+    if step > 0 and not @tree.is_fork(route[step - 1], branch) {
+      fail :broken_route(name, route[step - 1], branch)
+    }
+  }
+
+  @wires[name] = Wire { name, route, exit }
+}

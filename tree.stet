@@ -1,0 +1,44 @@
+// The tree of a formboard's branches.
+
+// Branches are numbered as they're added, so the trunk is 0 and a fork comes after its parent. Of
+// two forks of one branch, the one with the lower number is on the left.
+pub type Tree { pub readonly numbers: Map<Text, Size>, pub readonly parents: List<Size?> }
+  claim every _, number in @numbers { number < @parents.size }
+  claim every fork, parent in @parents {
+    if parent is some(number) { number < fork }
+  }
+
+pub fn Tree.new(trunk: Str) -> Tree {
+  var numbers = Map<Text, Size>()
+  numbers[trunk] = 0
+  Tree { numbers, parents: [none] }
+}
+
+pub fn Tree.has(self, branch: Str) -> Bool { @numbers.has(branch) }
+
+// Whether both branches are in the tree, and fork starts at the far end of parent.
+pub fn Tree.is_fork(self, parent: Str, fork: Str) -> Bool {
+  @has(parent) and @has(fork) and @parents[@numbers[fork]] == @numbers[parent]
+}
+
+// Adds a fork to the right of those that parent already has.
+pub fn Tree.add_fork(edit self, parent: Str, fork: Str) {
+  require @has(parent), not @has(fork)
+  claim @is_fork(parent, fork)
+  claim every branch, number in old @numbers {
+    @numbers.get(branch) == number and number < @numbers[fork]
+  }
+
+  claim (old @parents).is_prefix_of(@parents)
+
+  parent_number = @numbers[parent]
+  @numbers[fork] = @parents.size
+  @parents.push(parent_number)
+}
+
+// Whether these are one or more branches of the tree, each a fork of the one before.
+pub spec fn Tree.is_route(self, route: [Text]) -> Bool {
+  route.size > 0
+    and (every branch in route { @has(branch) })
+    and every step in 1..route.size { @is_fork(route[step - 1], route[step]) }
+}
