@@ -1,5 +1,7 @@
 // A formboard's tree of branches, and the wires that run through it.
 
+part order
+
 import ./tree { Tree }
 
 // Left and right are as seen facing away from the start of the trunk.

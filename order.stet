@@ -1,0 +1,103 @@
+// The order to lay a board's wires in. Wires lie side by side in a branch, and each one goes down
+// to the right of those before it. So none cross if they're sorted by where their exits come on the
+// board's outline.
+
+part of board
+
+import ./outline { Span, is_outline, spans_of }
+
+// Returns the wires in the order to lay them. Those that share an exit stay in the order that they
+// were added.
+pub fn Board.laying_order(self) -> List<Wire> {
+  claim is_permutation(result, @wires.values())
+  claim result.all_distinct(wire => wire.name)
+  claim every later in 0..result.size {
+    every earlier in 0..later { never_cross(@tree, result[earlier], result[later]) }
+  }
+
+  // Nobody has to lift a wire over another to reach its connector.
+  claim every later in 0..result.size {
+    every earlier in 0..later { leave_exits_clear(result[earlier], result[later]) }
+  }
+
+  spans = spans_of(@tree)
+  var order = @wires.values()
+  order.sort_by_int(wire => exit_number(@tree, spans, wire))
+
+  proof permutation_distinct(order, @wires.values(), wire => wire.name)
+  prove every wire in order { @tree.is_route(wire.route) }
+  prove every later in 0..order.size {
+    every earlier in 0..later { never_cross(@tree, order[earlier], order[later]) }
+  } by {
+    sorted_wires_never_cross(@tree, spans, order[earlier], order[later])
+  }
+
+  order
+}
+
+// Whether, in each branch that two wires share, the one that lies on the left doesn't leave to the
+// right of the other.
+spec fn never_cross(tree: Tree, on_left: Wire, on_right: Wire) -> Bool {
+  every a, branch in on_left.route {
+    every b, other in on_right.route {
+      if branch == other { way_out(tree, on_left, a) <= way_out(tree, on_right, b) }
+    }
+  }
+}
+
+// Ranks the ways out of a branch from left to right: its left exit, its forks, and its right exit.
+// This is the one that a wire takes from the branch at the given step of its route.
+spec fn way_out(tree: Tree, wire: Wire, step: Int) -> Int {
+  if wire.route.get(step + 1) is some(next) { return tree.numbers.get(next) else 0 }
+  match wire.exit {
+    :left => -1
+    :right => tree.parents.size
+  }
+}
+
+// Whether neither wire lies between the other and its exit, unless it leaves there too.
+spec fn leave_exits_clear(on_left: Wire, on_right: Wire) -> Bool {
+  share_exit = on_left.route.last() == on_right.route.last() and on_left.exit == on_right.exit
+  left_is_blocked = on_left.exit == :right and passes_exit(on_right, on_left)
+  right_is_blocked = on_right.exit == :left and passes_exit(on_left, on_right)
+  share_exit or not (left_is_blocked or right_is_blocked)
+}
+
+spec fn passes_exit(wire: Wire, leaving: Wire) -> Bool {
+  leaving.route.last() is some(branch) and wire.route.has(branch)
+}
+
+fn exit_number(tree: Tree, spans: [Span], wire: Wire) -> Int {
+  span = spans[tree.numbers[wire.route[wire.route.size - 1]]]
+  match wire.exit {
+    :left => span.left
+    :right => span.right
+  }
+}
+
+proof fn sorted_wires_never_cross(tree: Tree, spans: [Span], on_left: Wire, on_right: Wire) {
+  require is_outline(spans, tree.parents)
+  require tree.is_route(on_left.route), tree.is_route(on_right.route)
+  require exit_number(tree, spans, on_left) <= exit_number(tree, spans, on_right)
+  claim never_cross(tree, on_left, on_right)
+
+  prove every a, branch in on_left.route {
+    every b, other in on_right.route {
+      if branch == other { way_out(tree, on_left, a) <= way_out(tree, on_right, b) }
+    }
+  } by {
+    if a + 1 < on_left.route.size { exit_is_within(tree, spans, on_left, a + 1) }
+    if b + 1 < on_right.route.size { exit_is_within(tree, spans, on_right, b + 1) }
+  }
+}
+
+// A wire's exit is within the span of each branch on its route.
+proof fn exit_is_within(tree: Tree, spans: [Span], wire: Wire, step: Int) {
+  require is_outline(spans, tree.parents), tree.is_route(wire.route), 0 <= step < wire.route.size
+  decreases wire.route.size - step
+
+  spec span = spans[tree.numbers[wire.route[step]]]
+  claim span.left <= exit_number(tree, spans, wire) <= span.right
+
+  if step + 1 < wire.route.size { exit_is_within(tree, spans, wire, step + 1) }
+}

@@ -1,0 +1,85 @@
+import layup { Board, Wire }
+import ./boards { Sketch, WireSketch, car_branches }
+
+fn names(wires: [Wire]) -> List<Text> { wires.map(wire => wire.name) }
+
+test "wires go down from the leftmost exit to the rightmost" {
+  var board = car_branches()
+  board.add_wire("ground", ["trunk"], :right)
+  board.add_wire("dome", ["trunk", "body", "roof"], :left)
+  board.add_wire("lock", ["trunk", "body", "door"], :right)
+  board.add_wire("seat", ["trunk", "body"], :left)
+  board.add_wire("radio", ["trunk", "dash"], :right)
+  board.add_wire("mirror", ["body", "door"], :left)
+  board.add_wire("horn", ["trunk"], :left)
+  expect names(board.laying_order())
+    == ["horn", "radio", "seat", "mirror", "lock", "dome", "ground"]
+}
+
+test "wires that share an exit stay in the order they were added" {
+  var board = car_branches()
+  for name in ["c", "a", "b"] {
+    board.add_wire("{name} right", ["trunk", "dash"], :right)
+    board.add_wire("{name} left", ["dash"], :left)
+  }
+
+  expect names(board.laying_order())
+    == ["c left", "a left", "b left", "c right", "a right", "b right"]
+}
+
+test "a branch can be added after wires that pass its fork" {
+  var board = car_branches()
+  board.add_wire("ground", ["trunk"], :right)
+  board.add_branch("boot", parent: "trunk")
+  board.add_wire("lamp", ["trunk", "boot"], :right)
+  expect names(board.laying_order()) == ["lamp", "ground"]
+}
+
+expect car_branches().laying_order().is_empty()
+
+// Does what a worker would at the end of each branch: goes through its ways out from left to right,
+// and peels wires off the left of the bundle for each. A wire that's left over would have to cross.
+fn peels_cleanly(sketch: Sketch, order: [Wire]) -> Bool {
+  branches = sketch.branches()
+  for number, branch in branches {
+    var ways_out: List<Text> = ["left"]
+    for fork, name in branches {
+      if sketch.parent(fork) == number { ways_out.push(name) }
+    }
+
+    ways_out.push("right")
+
+    var bundle = order.filter_map(wire => {
+      step = try wire.route.find(branch)
+      some(copy wire.route.get(step + 1) else wire.exit.name)
+    })
+
+    for way_out in ways_out {
+      while bundle.first() == way_out { _ = bundle.remove(0) }
+    }
+
+    if not bundle.is_empty() { return false }
+  }
+
+  true
+}
+
+test "on any board, each wire is laid once and peels off without crossing" (sketch: Sketch) {
+  order = sketch.board().laying_order()
+  expect names(order).sorted() == List.filled_by(sketch.wires.size, n => "w{n}").sorted()
+  expect peels_cleanly(sketch, order)
+}
+
+test "swapping neighbors in the order makes a crossing" {
+  var sketch = Sketch { forks: [0, 0, 1], wires: [] }
+  for end in 0..4 {
+    sketch.wires.push(WireSketch { end, reach: 3, exit: :right })
+    sketch.wires.push(WireSketch { end, reach: 3, exit: :left })
+  }
+
+  var order = sketch.board().laying_order()
+  expect peels_cleanly(sketch, order)
+  at = each(0..7)
+  order.swap(at, at + 1)
+  expect not peels_cleanly(sketch, order)
+}
