@@ -1,0 +1,199 @@
+// Follows the work on one harness: which wires are down, and which branches are due for taping. It
+// only decides, and leaves running the jobs to its caller.
+
+import ./board { Wire }
+
+pub type Status = waiting | taped
+
+pub type ReportError = unknown_wire(wire: Text)
+
+ReportError is Shown {
+  fn text(self) -> Text {
+    match self {
+      :unknown_wire(wire) => "there's no wire named {wire}"
+    }
+  }
+}
+
+// The wires of one branch. Those that aren't down are missing.
+data Bundle { missing: Set<Text>, status: Status }
+
+pub type Progress {
+  pub readonly wires: Map<Text, Wire>,
+  pub readonly down: Set<Text>,
+  bundles: Map<Text, Bundle>,
+}
+  claim every _, wire in @wires {
+    every branch in wire.route { @bundles.has(branch) }
+  }
+  claim every branch, bundle in @bundles {
+    every wire: Text {
+      bundle.missing.has(wire) == (runs_through(@wires, wire, branch) and not @down.has(wire))
+    }
+  }
+  claim every _, bundle in @bundles { bundle.missing.is_empty() == (bundle.status == :taped) }
+
+pub fn Progress.new(take wires: Map<Text, Wire>) -> Progress {
+  claim identical(result.wires, old wires) and result.down.is_empty()
+  claim every branch: Text {
+    if result.has_wires(branch) {
+      result.status(branch) == :waiting
+    } else {
+      result.status(branch) is none
+    }
+  }
+
+  var bundles = Map<Text, Bundle>()
+  for name, wire in wires {
+    invariant every branch: Text {
+      every other: Text {
+        is_missing(bundles, branch, other)
+          == (runs_through(wires, other, branch) and not _rest.has(other))
+      }
+    }
+
+    invariant every _, bundle in bundles {
+      bundle.status == :waiting and not bundle.missing.is_empty()
+    }
+
+    add_missing(edit bundles, name, wire.route)
+  }
+
+  prove every branch, bundle in bundles { runs_through(wires, bundle.missing.key_at(0), branch) }
+  Progress { wires, down: Set(), bundles }
+}
+
+// Returns none unless the branch has wires.
+pub fn Progress.status(self, branch: Str) -> Status? { @bundles.get(branch)?.status }
+
+// Records that a wire is down. Returns the branches that this completes for the first time, which
+// count as taped from now on.
+pub fn Progress.lay(edit self, wire: Str) -> List<Text> fails ReportError {
+  claim fails == not @wires.has(wire)
+  claim if fails { identical(self, old self) }
+  claim identical(@wires, old @wires)
+  claim if succeeds {
+    every name: Text { @down.has(name) == (name == wire or (old @down).has(name)) }
+  }
+
+  claim if succeeds {
+    every branch: Text {
+      if (old self).status(branch) == :waiting and @is_complete(branch) {
+        result.count_of(branch) == 1 and @status(branch) == :taped
+      } else {
+        not result.has(branch) and @status(branch) == (old self).status(branch)
+      }
+    }
+  }
+
+  laid = @wires.get(wire) else fail :unknown_wire(wire)
+  @down.add(wire)
+  due = remove_missing(edit @bundles, wire, laid.route)
+  proof complete_when_none_missing(self)
+  due
+}
+
+fn add_missing(edit bundles: Map<Text, Bundle>, wire: Str, route: [Text]) {
+  claim gained_missing(old bundles, bundles, wire, route)
+
+  for step, branch in route {
+    invariant gained_missing(old bundles, bundles, wire, route[..step])
+
+    edit bundle = bundles.get_or_insert(branch, Bundle { missing: Set(), status: :waiting })
+    bundle.missing.add(wire)
+  }
+}
+
+// Returns the branches that become due.
+fn remove_missing(edit bundles: Map<Text, Bundle>, wire: Str, route: [Text]) -> List<Text> {
+  require every branch in route { bundles.has(branch) }
+  claim lost_missing(old bundles, bundles, wire, route, result)
+
+  var due = List<Text>()
+  for step, branch in route {
+    invariant lost_missing(old bundles, bundles, wire, route[..step], due)
+
+    edit bundle = bundles[branch]
+    bundle.missing.swap_remove(wire)
+    if bundle.status == :waiting and bundle.missing.is_empty() {
+      bundle.status = :taped
+      due.push(branch)
+    }
+  }
+
+  due
+}
+
+// Whether every wire that runs through a branch is down.
+pub spec fn Progress.is_complete(self, branch: Str) -> Bool {
+  every name, wire in @wires {
+    if wire.route.has(branch) { @down.has(name) }
+  }
+}
+
+pub spec fn Progress.has_wires(self, branch: Str) -> Bool {
+  any _, wire in @wires { wire.route.has(branch) }
+}
+
+spec fn runs_through(wires: Map<Text, Wire>, wire: Str, branch: Str) -> Bool {
+  wires.get(wire) is some(found) and found.route.has(branch)
+}
+
+spec fn is_missing(bundles: Map<Text, Bundle>, branch: Str, wire: Str) -> Bool {
+  bundles.get(branch) is some(bundle) and bundle.missing.has(wire)
+}
+
+spec fn gained_missing(
+  before: Map<Text, Bundle>,
+  after: Map<Text, Bundle>,
+  wire: Str,
+  route: [Text],
+) -> Bool {
+  every branch: Text {
+    if route.has(branch) {
+      after.get(branch) is some(bundle)
+        and bundle.status == (before.get(branch)?.status else :waiting)
+        and bundle.missing.has(wire)
+        and every other: Text {
+          other == wire or bundle.missing.has(other) == is_missing(before, branch, other)
+        }
+    } else {
+      identical(after.get(branch), before.get(branch))
+    }
+  }
+}
+
+spec fn lost_missing(
+  before: Map<Text, Bundle>,
+  after: Map<Text, Bundle>,
+  wire: Str,
+  route: [Text],
+  due: [Text],
+) -> Bool {
+  every branch: Text {
+    if route.has(branch) {
+      before.get(branch) is some(was)
+        and after.get(branch) is some(bundle)
+        and (every other: Text {
+          bundle.missing.has(other) == (was.missing.has(other) and other != wire)
+        })
+        and if was.status == :waiting and bundle.missing.is_empty() {
+          due.count_of(branch) == 1 and bundle.status == :taped
+        } else {
+          not due.has(branch) and bundle.status == was.status
+        }
+    } else {
+      not due.has(branch) and identical(after.get(branch), before.get(branch))
+    }
+  }
+}
+
+proof fn complete_when_none_missing(progress: Progress) {
+  claim every branch, bundle in progress.bundles {
+    progress.is_complete(branch) == bundle.missing.is_empty()
+  } by {
+    if not bundle.missing.is_empty() {
+      prove runs_through(progress.wires, bundle.missing.key_at(0), branch)
+    }
+  }
+}
