@@ -3,14 +3,21 @@
 
 import ./board { Wire }
 
-pub type Status = waiting | taped
+// A branch is waiting until its wires are first all down. It never goes back to waiting, which is
+// what keeps its job from running twice.
+pub type Status = waiting | taped | needs_retaping
 
-pub type ReportError = unknown_wire(wire: Text)
+pub type ReportError =
+  | unknown_wire(wire: Text)
+  | no_bundle(branch: Text)
+  | wire_missing(branch: Text, wire: Text)
 
 ReportError is Shown {
   fn text(self) -> Text {
     match self {
       :unknown_wire(wire) => "there's no wire named {wire}"
+      :no_bundle(branch) => "no wire runs through a branch named {branch}"
+      :wire_missing(branch, wire) => "branch {branch} is still missing wire {wire}"
     }
   }
 }
@@ -31,7 +38,9 @@ pub type Progress {
       bundle.missing.has(wire) == (runs_through(@wires, wire, branch) and not @down.has(wire))
     }
   }
-  claim every _, bundle in @bundles { bundle.missing.is_empty() == (bundle.status == :taped) }
+  claim every _, bundle in @bundles {
+    if bundle.missing.is_empty() { bundle.status != :waiting } else { bundle.status != :taped }
+  }
 
 pub fn Progress.new(take wires: Map<Text, Wire>) -> Progress {
   claim identical(result.wires, old wires) and result.down.is_empty()
@@ -93,6 +102,56 @@ pub fn Progress.lay(edit self, wire: Str) -> List<Text> fails ReportError {
   due
 }
 
+// Records that a wire is up again, and flags each taped branch that it runs through.
+pub fn Progress.pull(edit self, wire: Str) fails ReportError {
+  claim fails == not @wires.has(wire)
+  claim if fails { identical(self, old self) }
+  claim identical(@wires, old @wires)
+  claim if succeeds {
+    every name: Text { @down.has(name) == (name != wire and (old @down).has(name)) }
+  }
+
+  claim every branch: Text {
+    if (old self).status(branch) == :taped and runs_through(@wires, wire, branch) {
+      @status(branch) == :needs_retaping
+    } else {
+      @status(branch) == (old self).status(branch)
+    }
+  }
+
+  pulled = @wires.get(wire) else fail :unknown_wire(wire)
+  @down.swap_remove(wire)
+  add_missing(edit @bundles, wire, pulled.route)
+}
+
+// Clears a branch's flag, provided that all of its wires are down again.
+pub fn Progress.mark_retaped(edit self, branch: Str) fails ReportError {
+  claim succeeds == ((old self).status(branch) is not none and @is_complete(branch))
+  claim if succeeds {
+    (old self).status(branch) != :waiting and @status(branch) == :taped
+  } else {
+    identical(self, old self)
+  }
+
+  claim every other: Text {
+    other == branch or @status(other) == (old self).status(other)
+  }
+
+  claim identical(@wires, old @wires) and identical(@down, old @down)
+
+  proof complete_when_none_missing(self)
+  edit bundle = @bundles.get(branch) else fail :no_bundle(branch)
+  if not bundle.missing.is_empty() { fail :wire_missing(branch, bundle.missing.key_at(0)) }
+  bundle.status = :taped
+}
+
+pub fn Progress.branches_with(self, status: Status) -> List<Text> {
+  claim every branch: Text { result.has(branch) == (@status(branch) == status) }
+
+  @bundles.keys().filter(branch => @status(branch) == status)
+}
+
+// Taped branches that lose the wire are flagged.
 fn add_missing(edit bundles: Map<Text, Bundle>, wire: Str, route: [Text]) {
   claim gained_missing(old bundles, bundles, wire, route)
 
@@ -101,6 +160,7 @@ fn add_missing(edit bundles: Map<Text, Bundle>, wire: Str, route: [Text]) {
 
     edit bundle = bundles.get_or_insert(branch, Bundle { missing: Set(), status: :waiting })
     bundle.missing.add(wire)
+    if bundle.status == :taped { bundle.status = :needs_retaping }
   }
 }
 
@@ -143,6 +203,10 @@ spec fn is_missing(bundles: Map<Text, Bundle>, branch: Str, wire: Str) -> Bool {
   bundles.get(branch) is some(bundle) and bundle.missing.has(wire)
 }
 
+spec fn status_after_pull(status: Status) -> Status {
+  if status == :taped { :needs_retaping } else { status }
+}
+
 spec fn gained_missing(
   before: Map<Text, Bundle>,
   after: Map<Text, Bundle>,
@@ -152,7 +216,7 @@ spec fn gained_missing(
   every branch: Text {
     if route.has(branch) {
       after.get(branch) is some(bundle)
-        and bundle.status == (before.get(branch)?.status else :waiting)
+        and bundle.status == status_after_pull(before.get(branch)?.status else :waiting)
         and bundle.missing.has(wire)
         and every other: Text {
           other == wire or bundle.missing.has(other) == is_missing(before, branch, other)
@@ -186,6 +250,15 @@ spec fn lost_missing(
       not due.has(branch) and identical(after.get(branch), before.get(branch))
     }
   }
+}
+
+// Whatever has been reported, a branch never passes for taped while one of its wires is up, and is
+// never left waiting once they're all down.
+pub proof fn status_is_never_wrong(progress: Progress, branch: Str) {
+  claim if progress.status(branch) == :taped { progress.is_complete(branch) }
+  claim if progress.status(branch) == :waiting { not progress.is_complete(branch) }
+
+  complete_when_none_missing(progress)
 }
 
 proof fn complete_when_none_missing(progress: Progress) {

@@ -26,6 +26,46 @@ test "a wire that's reported twice counts once" {
 test "a wire that isn't on the board is refused" {
   var progress = door_harness()
   expect progress.lay("aerial") fails :unknown_wire("aerial")
+  expect progress.pull("aerial") fails :unknown_wire("aerial")
 }
 
 expect door_harness().status("roof") is none
+
+test "a wire that's pulled before taping has to be laid again" {
+  var progress = door_harness()
+  _ = progress.lay("horn")
+  progress.pull("horn")
+  expect progress.lay("lock").is_empty() and progress.status("trunk") == :waiting
+  expect progress.lay("horn") == ["trunk"]
+}
+
+test "a pull flags just the taped branches on that wire's route" {
+  var progress = door_harness()
+  _ = progress.lay("lock")
+  _ = progress.lay("mirror")
+  progress.pull("horn")
+  expect progress.branches_with(:needs_retaping).is_empty()
+  progress.pull("lock")
+  expect progress.branches_with(:needs_retaping) == ["body", "door"]
+  expect progress.branches_with(:waiting) == ["trunk"]
+}
+
+test "a flag stays until the wire is back and the branch is retaped" {
+  var progress = door_harness()
+  _ = progress.lay("lock")
+  _ = progress.lay("mirror")
+  progress.pull("mirror")
+  expect progress.mark_retaped("door") fails :wire_missing("door", "mirror")
+  expect progress.lay("mirror").is_empty() and progress.status("door") == :needs_retaping
+  progress.mark_retaped("door")
+  expect progress.branches_with(:needs_retaping) == ["body"]
+  progress.pull("lock")
+  expect progress.status("door") == :needs_retaping
+}
+
+test "retaping can't stand in for a branch's first taping" {
+  var progress = door_harness()
+  _ = progress.lay("lock")
+  expect progress.mark_retaped("trunk") fails :wire_missing("trunk", "horn")
+  expect progress.mark_retaped("roof") fails :no_bundle("roof")
+}
