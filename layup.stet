@@ -5,9 +5,81 @@ pub module
 
 must be proved
 
+import runs
 import ./board
+import ./progress { Progress }
 
 pub type Board = board.Board
 pub type BoardError = board.BoardError
 pub type Side = board.Side
 pub type Wire = board.Wire
+pub type ReportError = progress.ReportError
+pub type Status = progress.Status
+
+// A job may use ports and wait. It runs only once, so it has to handle its own failures.
+pub type Job = later fn()
+
+// One harness that's being built. It's unique because a copy would run each job a second time.
+pub unique type Assembly { progress: Progress, jobs: Map<Text, Job> }
+  claim every branch: Text { @jobs.has(branch) == (@progress.status(branch) is not none) }
+
+// Builds one harness on a board. It asks job_for for the job of each branch that has wires, and
+// then calls work, which reports the wires as they're laid and pulled.
+pub fn assemble<R: Owned, E>(
+  formboard: Board,
+  job_for: scope fn(Str) -> Job,
+  work: scope fn(edit Assembly) -> R fails E,
+) -> R fails E {
+  runs.keeping(() => {
+    start = Progress.new(formboard.wires)
+    var jobs = Map<Text, Job>()
+    branches = start.branches_with(:waiting)
+    for done, branch in branches {
+      invariant every name: Text { jobs.has(name) == branches[..done].has(name) }
+
+      jobs[branch] = job_for(branch)
+    }
+
+    var assembly = Assembly { progress: start, jobs }
+    work(edit assembly)
+  })
+}
+
+// Reports that a wire is down, and runs the job of each branch that this completes for the first
+// time. Those run one after another, in the order of the wire's route.
+pub fn Assembly.lay(edit self, wire: Str) fails ReportError uses tasks {
+  claim fails == not (old @progress).wires.has(wire)
+  claim every name: Text {
+    is_due = (old @progress).status(name) == :waiting and @progress.is_complete(name)
+    Assembly.run_job(branch: name).calls.size == if is_due { 1 } else { 0 }
+  }
+
+  due = @progress.lay(wire)
+  for done, branch in due {
+    invariant every name: Text {
+      Assembly.run_job(branch: name).calls.size == due[..done].count_of(name)
+    }
+
+    @run_job(branch)
+  }
+}
+
+// Reports that a wire was pulled up, and flags each taped branch on its route for retaping.
+pub fn Assembly.pull(edit self, wire: Str) fails ReportError { @progress.pull(wire) }
+
+// Reports that a flagged branch was taped again. All of its wires have to be down.
+pub fn Assembly.mark_retaped(edit self, branch: Str) fails ReportError {
+  @progress.mark_retaped(branch)
+}
+
+// Returns none unless the branch has wires.
+pub fn Assembly.status(self, branch: Str) -> Status? { @progress.status(branch) }
+
+pub fn Assembly.branches_with(self, status: Status) -> List<Text> {
+  @progress.branches_with(status)
+}
+
+fn Assembly.run_job(self, branch: Str) {
+  job = @jobs[branch]
+  job()
+}

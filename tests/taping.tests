@@ -1,0 +1,93 @@
+import layup { Board, Job, Status }
+import tasks
+import ./boards { Pick, Sketch, car_branches }
+
+port Station {
+  tape(branch: Str)
+}
+
+shared type FakeStation { taped: List<Text> = [] }
+
+FakeStation is Station {
+  fn tape(edit self, branch: Str) { @taped.push(branch) }
+}
+
+with Station = FakeStation {}
+
+fn signal_station(branch: Str) -> Job { () => Station.tape(branch) }
+
+fn car() -> Board {
+  var board = car_branches()
+  board.add_wire("radio", ["trunk", "dash"], :left)
+  board.add_wire("lock", ["trunk", "body", "door"], :left)
+  board.add_wire("mirror", ["body", "door"], :right)
+  board
+}
+
+test "each job runs as its branch's last wire goes down" {
+  layup.assemble(car(), signal_station, (edit assembly) => {
+    expect Station.taped.is_empty()
+    assembly.lay("radio")
+    expect Station.taped == ["dash"]
+    assembly.lay("mirror")
+    expect Station.taped == ["dash"]
+    assembly.lay("lock")
+    expect Station.taped == ["dash", "trunk", "body", "door"]
+  })
+}
+
+test "a wire that's pulled and laid again leaves a flag, and runs no job again" {
+  layup.assemble(car(), signal_station, (edit assembly) => {
+    assembly.lay("radio")
+    assembly.pull("radio")
+    assembly.lay("radio")
+    expect assembly.branches_with(:needs_retaping) == ["dash"]
+    assembly.mark_retaped("dash")
+    expect assembly.status("dash") == :taped
+  })
+
+  expect Station.taped == ["dash"]
+}
+
+test "a branch with no wires is never asked for a job" {
+  status = layup.assemble(
+    car(),
+    branch => {
+      expect branch != "roof"
+      signal_station(branch)
+    },
+    (edit assembly) => assembly.status("roof"),
+  )
+  expect status is none
+}
+
+test "each harness on a board has jobs of its own" {
+  board = car()
+  for _ in 0..2 {
+    layup.assemble(board, signal_station, (edit assembly) => assembly.lay("radio"))
+  }
+
+  expect Station.taped == ["dash", "dash"]
+}
+
+test "a refused report ends the work unless it's caught" {
+  expect layup.assemble(
+    car(),
+    signal_station,
+    (edit assembly) => assembly.lay("aerial"),
+  ) fails :unknown_wire("aerial")
+}
+
+fn signal_slowly(branch: Str) -> Job {
+  () => {
+    _ = tasks.sleep(1m)
+    Station.tape(branch)
+  }
+}
+
+test "a job that waits has finished by the time lay returns" {
+  layup.assemble(car(), signal_slowly, (edit assembly) => {
+    assembly.lay("radio")
+    expect Station.taped == ["dash"]
+  })
+}
