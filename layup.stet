@@ -65,7 +65,15 @@ pub fn Assembly.lay(edit self, wire: Str) fails ReportError uses tasks {
 }
 
 // Reports that a wire was pulled up, and flags each taped branch on its route for retaping.
-pub fn Assembly.pull(edit self, wire: Str) fails ReportError { @progress.pull(wire) }
+pub fn Assembly.pull(edit self, wire: Str) fails ReportError {
+  claim if @progress.wires.get(wire) is some(pulled) {
+    succeeds and every branch in pulled.route {
+      (old self).status(branch) == :waiting or @status(branch) == :needs_retaping
+    }
+  }
+
+  @progress.pull(wire)
+}
 
 // Reports that a flagged branch was taped again. All of its wires have to be down.
 pub fn Assembly.mark_retaped(edit self, branch: Str) fails ReportError {

@@ -1,20 +1,9 @@
-import layup { Board, Job, Status }
+import layup { Board, Job }
 import tasks
-import ./boards { Pick, Sketch, car_branches }
-
-port Station {
-  tape(branch: Str)
-}
-
-shared type FakeStation { taped: List<Text> = [] }
-
-FakeStation is Station {
-  fn tape(edit self, branch: Str) { @taped.push(branch) }
-}
+import ./boards { car_branches }
+import ./station { FakeStation, Station, signal_station }
 
 with Station = FakeStation {}
-
-fn signal_station(branch: Str) -> Job { () => Station.tape(branch) }
 
 fn car() -> Board {
   var board = car_branches()
