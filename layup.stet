@@ -31,18 +31,24 @@ pub fn assemble<R: Owned, E>(
   work: scope fn(edit Assembly) -> R fails E,
 ) -> R fails E {
   runs.keeping(() => {
-    start = Progress.new(formboard.wires)
-    var jobs = Map<Text, Job>()
-    branches = start.branches_with(:waiting)
-    for done, branch in branches {
-      invariant every name: Text { jobs.has(name) == branches[..done].has(name) }
-
-      jobs[branch] = job_for(branch)
-    }
-
-    var assembly = Assembly { progress: start, jobs }
+    var assembly = Assembly.start(formboard, job_for)
     work(edit assembly)
   })
+}
+
+fn Assembly.start(formboard: Board, job_for: fn(Str) -> Job) -> Assembly {
+  claim identical(result.progress.wires, formboard.wires) and result.progress.down.is_empty()
+
+  start = Progress.new(formboard.wires)
+  var jobs = Map<Text, Job>()
+  branches = start.branches_with(:waiting)
+  for done, branch in branches {
+    invariant every name: Text { jobs.has(name) == branches[..done].has(name) }
+
+    jobs[branch] = job_for(branch)
+  }
+
+  Assembly { progress: start, jobs }
 }
 
 // Reports that a wire is down, and runs the job of each branch that this completes for the first
