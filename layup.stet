@@ -55,6 +55,12 @@ fn Assembly.start(formboard: Board, job_for: fn(Str) -> Job) -> Assembly {
 // time. Those run one after another, in the order of the wire's route.
 pub fn Assembly.lay(edit self, wire: Str) fails ReportError uses tasks {
   claim fails == not (old @progress).wires.has(wire)
+  claim if succeeds {
+    every name: Text {
+      @progress.down.has(name) == (name == wire or (old @progress).down.has(name))
+    }
+  }
+
   claim every name: Text {
     is_due = (old @progress).status(name) == :waiting and @progress.is_complete(name)
     Assembly.run_job(branch: name).calls.size == if is_due { 1 } else { 0 }
@@ -72,6 +78,12 @@ pub fn Assembly.lay(edit self, wire: Str) fails ReportError uses tasks {
 
 // Reports that a wire was pulled up, and flags each taped branch on its route for retaping.
 pub fn Assembly.pull(edit self, wire: Str) fails ReportError {
+  claim if succeeds {
+    every name: Text {
+      @progress.down.has(name) == (name != wire and (old @progress).down.has(name))
+    }
+  }
+
   claim if @progress.wires.get(wire) is some(pulled) {
     succeeds and every branch in pulled.route {
       (old self).status(branch) == :waiting or @status(branch) == :needs_retaping
