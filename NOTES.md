@@ -18,3 +18,13 @@
 4. A branch's job runs once its last wire is down, and never again, even if a wire is pulled and
    laid again.
 5. A branch that loses a wire after it was taped is flagged, and stays flagged until it's retaped.
+
+## Other rules
+- Wires that share an exit are laid in the order that they were added.
+- Wires may be reported down in any order, since one that's laid again is always out of turn. The
+  package doesn't warn of a crossing that this may cause.
+- A report that's already true changes nothing and isn't an error: laying a wire that's down,
+  pulling one that's up, or retaping a branch that's taped.
+- Jobs that are due together run one after another, in the order of the wire's route, and have all
+  finished when `lay` returns.
+- Names are compared exactly, and a wire may have the same name as a branch.
