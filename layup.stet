@@ -42,11 +42,7 @@ fn Assembly.start(formboard: Board, job_for: fn(Str) -> Job) -> Assembly {
   start = Progress.new(formboard.wires)
   var jobs = Map<Text, Job>()
   branches = start.branches_with(:waiting)
-  for done, branch in branches {
-    invariant every name: Text { jobs.has(name) == branches[..done].has(name) }
-
-    jobs[branch] = job_for(branch)
-  }
+  for branch in branches { jobs[branch] = job_for(branch) }
 
   Assembly { progress: start, jobs }
 }

@@ -86,7 +86,10 @@ proof fn sorted_wires_never_cross(tree: Tree, spans: [Span], on_left: Wire, on_r
       if branch == other { way_out(tree, on_left, a) <= way_out(tree, on_right, b) }
     }
   } by {
+    // A wire that goes on into a fork exits within that fork's span.
     if a + 1 < on_left.route.size { exit_is_within(tree, spans, on_left, a + 1) }
+
+    // So does the other, and spans are in the same order as the ways out.
     if b + 1 < on_right.route.size { exit_is_within(tree, spans, on_right, b + 1) }
   }
 }

@@ -35,6 +35,8 @@ pub fn spans_of(tree: Tree) -> List<Span> {
   var spans = List<Span>()
   for fork, room in rooms {
     invariant spans.size == fork
+
+    // Each span is as wide as its room, and is placed from its parent's right exit.
     invariant every done, span in spans {
       span.right - span.left == rooms[done].width
         and if tree.parents[done] is some(p) { span.right == spans[p].right - rooms[done].inset }
@@ -76,6 +78,7 @@ fn rooms_for(tree: Tree) -> List<Room> {
   // Forks come after their parent, so going backward, a width is final by the time it's read.
   var rooms = List.filled(tree.parents.size, Room { width: 1, inset: 0 })
   for fork in reverse 0..tree.parents.size {
+    // A parent only grows leftward, so the forks that are already placed still fit.
     invariant fit_from(fork, rooms, tree.parents)
 
     parent = tree.parents[fork] else continue

@@ -139,7 +139,6 @@ pub fn Progress.mark_retaped(edit self, branch: Str) fails ReportError {
 
   claim identical(@wires, old @wires) and identical(@down, old @down)
 
-  proof complete_when_none_missing(self)
   edit bundle = @bundles.get(branch) else fail :no_bundle(branch)
   if not bundle.missing.is_empty() { fail :wire_missing(branch, bundle.missing.key_at(0)) }
   bundle.status = :taped
@@ -257,16 +256,10 @@ spec fn lost_missing(
 pub proof fn status_is_never_wrong(progress: Progress, branch: Str) {
   claim if progress.status(branch) == :taped { progress.is_complete(branch) }
   claim if progress.status(branch) == :waiting { not progress.is_complete(branch) }
-
-  complete_when_none_missing(progress)
 }
 
 proof fn complete_when_none_missing(progress: Progress) {
   claim every branch, bundle in progress.bundles {
     progress.is_complete(branch) == bundle.missing.is_empty()
-  } by {
-    if not bundle.missing.is_empty() {
-      prove runs_through(progress.wires, bundle.missing.key_at(0), branch)
-    }
   }
 }

@@ -32,6 +32,12 @@ pub fn flag_stays(edit assembly: Assembly, reports: [Report], watched: Str) {
 
 // A report that's refused is skipped, so that the rules cover what comes after one.
 fn apply(edit assembly: Assembly, report: Report) {
+  claim every branch: Text {
+    if (old assembly).status(branch) == :needs_retaping {
+      assembly.status(branch) == :needs_retaping or (report is :retaped(name) and name == branch)
+    }
+  }
+
   match report {
     :laid(wire) => assembly.lay(wire) catch _ {}
     :pulled(wire) => assembly.pull(wire) catch _ {}
