@@ -1,0 +1,21 @@
+// What a worker reads for each refusal. The names in a message all differ, so a swap shows.
+import layup { BoardError, ReportError }
+
+fn board_message(error: BoardError) -> Text { "{error}" }
+
+fn report_message(error: ReportError) -> Text { "{error}" }
+
+test board_message {
+  :repeated_branch("door")              => "there's already a branch named door"
+  :unknown_parent("boot", "tail")       => "branch boot leaves tail, which isn't on the board"
+  :repeated_wire("horn")                => "there's already a wire named horn"
+  :empty_route("horn")                  => "wire horn has an empty route"
+  :unknown_branch("lamp", "boot")       => "wire lamp runs through boot, which isn't on the board"
+  :broken_route("lock", "dash", "door") => "wire lock goes from dash to door, which isn't its fork"
+}
+
+test report_message {
+  :unknown_wire("aerial")         => "there's no wire named aerial"
+  :no_bundle("roof")              => "no wire runs through a branch named roof"
+  :wire_missing("door", "mirror") => "branch door is still missing wire mirror"
+}
