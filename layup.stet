@@ -95,9 +95,19 @@ pub fn Assembly.mark_retaped(edit self, branch: Str) fails ReportError {
 }
 
 // Returns none unless the branch has wires.
-pub fn Assembly.status(self, branch: Str) -> Status? { @progress.status(branch) }
+pub fn Assembly.status(self, branch: Str) -> Status? {
+  claim (result is not none) == @progress.has_wires(branch)
+  claim if result == :taped { @progress.is_complete(branch) }
+  claim if result == :waiting { not @progress.is_complete(branch) }
+
+  @progress.status(branch)
+}
 
 pub fn Assembly.branches_with(self, status: Status) -> List<Text> {
+  claim every branch: Text {
+    result.count_of(branch) == if @status(branch) == status { 1 } else { 0 }
+  }
+
   @progress.branches_with(status)
 }
 

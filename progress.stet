@@ -33,6 +33,7 @@ pub type Progress {
   claim every _, wire in @wires {
     every branch in wire.route { @bundles.has(branch) }
   }
+  claim every branch, _ in @bundles { @has_wires(branch) }
   claim every branch, bundle in @bundles {
     every wire: Text {
       bundle.missing.has(wire) == (runs_through(@wires, wire, branch) and not @down.has(wire))
@@ -73,7 +74,11 @@ pub fn Progress.new(take wires: Map<Text, Wire>) -> Progress {
 }
 
 // Returns none unless the branch has wires.
-pub fn Progress.status(self, branch: Str) -> Status? { @bundles.get(branch)?.status }
+pub fn Progress.status(self, branch: Str) -> Status? {
+  claim (result is not none) == @has_wires(branch)
+
+  @bundles.get(branch)?.status
+}
 
 // Records that a wire is down. Returns the branches that this completes for the first time, which
 // count as taped from now on.
@@ -145,7 +150,9 @@ pub fn Progress.mark_retaped(edit self, branch: Str) fails ReportError {
 }
 
 pub fn Progress.branches_with(self, status: Status) -> List<Text> {
-  claim every branch: Text { result.has(branch) == (@status(branch) == status) }
+  claim every branch: Text {
+    result.count_of(branch) == if @status(branch) == status { 1 } else { 0 }
+  }
 
   @bundles.keys().filter(branch => @status(branch) == status)
 }

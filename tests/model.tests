@@ -68,7 +68,8 @@ test "any reports on any board run the jobs that the model does" (
 ) {
   board = sketch.board()
   branches = sketch.branches()
-  var model = Model { wires: board.laying_order() }
+  var model = Model { wires: board.wires.values() }
+  reached = Set.of(model.wires.flat_map(wire => copy wire.route)).keys()
   layup.assemble(board, signal_station, (edit assembly) => {
     for step in steps {
       match step {
@@ -81,8 +82,11 @@ test "any reports on any board run the jobs that the model does" (
       }
 
       expect Station.taped == model.jobs_run
-      for branch in branches { expect assembly.status(branch) == model.status(branch) }
-      expect Set.of(assembly.branches_with(:needs_retaping)) == model.flagged
+      statuses = Map.of(branches, branch => (branch, model.status(branch)))
+      for branch, status in statuses { expect assembly.status(branch) == status }
+      for status in Status.all {
+        expect assembly.branches_with(status) == reached.filter(name => statuses[name] == status)
+      }
     }
   })
 }
