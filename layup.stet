@@ -7,7 +7,7 @@ must be proved
 
 import runs
 import ./board
-import ./progress { Progress }
+import ./progress { Progress, runs_through }
 
 pub type Board = board.Board
 pub type BoardError = board.BoardError
@@ -22,6 +22,9 @@ pub type Job = later fn()
 // One harness that's being built. It's unique because a copy would run each job a second time.
 pub unique type Assembly { progress: Progress, jobs: Map<Text, Job> }
   claim every branch: Text { @jobs.has(branch) == (@progress.status(branch) is not none) }
+  claim every pub method {
+    identical(@progress.wires, old @progress.wires) and if fails { identical(self, old self) }
+  }
 
 // Builds one harness on a board. It asks job_for for the job of each branch that has wires, and
 // then calls work, which reports the wires as they're laid and pulled.
@@ -50,7 +53,7 @@ fn Assembly.start(formboard: Board, job_for: fn(Str) -> Job) -> Assembly {
 // Reports that a wire is down, and runs the job of each branch that this completes for the first
 // time. Those run one after another, in the order of the wire's route.
 pub fn Assembly.lay(edit self, wire: Str) fails ReportError uses tasks {
-  claim fails == not (old @progress).wires.has(wire)
+  claim if @progress.wires.has(wire) { succeeds } else { fails :unknown_wire(wire) }
   claim if succeeds {
     every name: Text {
       @progress.down.has(name) == (name == wire or (old @progress).down.has(name))
@@ -58,8 +61,13 @@ pub fn Assembly.lay(edit self, wire: Str) fails ReportError uses tasks {
   }
 
   claim every name: Text {
-    is_due = (old @progress).status(name) == :waiting and @progress.is_complete(name)
+    is_due = (old self).status(name) == :waiting and @progress.is_complete(name)
     Assembly.run_job(branch: name).calls.size == if is_due { 1 } else { 0 }
+  }
+
+  claim every name: Text {
+    is_due = (old self).status(name) == :waiting and @progress.is_complete(name)
+    @status(name) == if is_due { :taped } else { (old self).status(name) }
   }
 
   due = @progress.lay(wire)
@@ -74,6 +82,7 @@ pub fn Assembly.lay(edit self, wire: Str) fails ReportError uses tasks {
 
 // Reports that a wire was pulled up, and flags each taped branch on its route for retaping.
 pub fn Assembly.pull(edit self, wire: Str) fails ReportError {
+  claim if @progress.wires.has(wire) { succeeds } else { fails :unknown_wire(wire) }
   claim if succeeds {
     every name: Text {
       @progress.down.has(name) == (name != wire and (old @progress).down.has(name))
@@ -86,11 +95,35 @@ pub fn Assembly.pull(edit self, wire: Str) fails ReportError {
     }
   }
 
+  // It raises no false alarms.
+  claim every branch: Text {
+    @status(branch) == (old self).status(branch)
+      or ((old self).status(branch) == :taped and runs_through(@progress.wires, wire, branch))
+  }
+
   @progress.pull(wire)
 }
 
 // Reports that a flagged branch was taped again. All of its wires have to be down.
 pub fn Assembly.mark_retaped(edit self, branch: Str) fails ReportError {
+  claim if not @progress.has_wires(branch) {
+    fails :no_bundle(branch)
+  } else if @progress.is_complete(branch) {
+    succeeds and @status(branch) == :taped
+  } else {
+    fails :wire_missing(branch, wire)
+      and runs_through(@progress.wires, wire, branch)
+      and not @progress.down.has(wire)
+  }
+
+  // It can't stand in for a branch's first taping.
+  claim if (old self).status(branch) == :waiting { fails }
+  claim every other: Text {
+    other == branch or @status(other) == (old self).status(other)
+  }
+
+  claim identical(@progress.down, old @progress.down)
+
   @progress.mark_retaped(branch)
 }
 

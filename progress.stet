@@ -201,7 +201,7 @@ pub spec fn Progress.has_wires(self, branch: Str) -> Bool {
   any _, wire in @wires { wire.route.has(branch) }
 }
 
-spec fn runs_through(wires: Map<Text, Wire>, wire: Str, branch: Str) -> Bool {
+pub spec fn runs_through(wires: Map<Text, Wire>, wire: Str, branch: Str) -> Bool {
   wires.get(wire) is some(found) and found.route.has(branch)
 }
 
