@@ -25,6 +25,20 @@ pub unique type Assembly { progress: Progress, jobs: Map<Text, Job> }
   claim every pub method {
     identical(@progress.wires, old @progress.wires) and if fails { identical(self, old self) }
   }
+  // A job runs just as its branch stops waiting. It follows that no branch starts waiting again.
+  claim every pub method {
+    every name: Text {
+      Assembly.run_job(branch: name).calls.size == @runs_so_far(name) - (old self).runs_so_far(name)
+    }
+  }
+  claim every pub method except [mark_retaped] {
+    every name: Text {
+      if (old self).status(name) == :needs_retaping { @status(name) == :needs_retaping }
+    }
+  }
+
+// A method that only reads isn't covered above, so this keeps it from running a job.
+claim never uses Assembly.run_job except [Assembly.lay]
 
 // Builds one harness on a board. It asks job_for for the job of each branch that has wires, and
 // then calls work, which reports the wires as they're laid and pulled.
@@ -145,6 +159,14 @@ pub fn Assembly.branches_with(self, status: Status) -> List<Text> {
 }
 
 fn Assembly.run_job(self, branch: Str) {
+  // Nobody is told to tape a bundle that's missing a wire.
+  proved require @progress.has_wires(branch) and @progress.is_complete(branch)
+
   job = @jobs[branch]
   job()
+}
+
+// How many times a branch's job has run, if the branch has one.
+internal spec fn Assembly.runs_so_far(self, branch: Str) -> Int {
+  if @status(branch) == :waiting { 0 } else { 1 }
 }

@@ -8,10 +8,10 @@ pub type Report = laid(Text) | pulled(Text) | retaped(Text)
 // waiting, and otherwise not at all.
 pub fn job_runs_once(edit assembly: Assembly, reports: [Report], watched: Str) {
   require assembly.status(watched) == :waiting
-  claim Assembly.run_job(branch: watched).calls.size == runs_so_far(assembly, watched)
+  claim Assembly.run_job(branch: watched).calls.size == assembly.runs_so_far(watched)
 
   for report in reports {
-    invariant Assembly.run_job(branch: watched).calls.size == runs_so_far(assembly, watched)
+    invariant Assembly.run_job(branch: watched).calls.size == assembly.runs_so_far(watched)
 
     apply(edit assembly, report)
   }
@@ -43,8 +43,4 @@ fn apply(edit assembly: Assembly, report: Report) {
     :pulled(wire) => assembly.pull(wire) catch _ {}
     :retaped(branch) => assembly.mark_retaped(branch) catch _ {}
   }
-}
-
-spec fn runs_so_far(assembly: Assembly, branch: Str) -> Int {
-  if assembly.status(branch) == :waiting { 0 } else { 1 }
 }
