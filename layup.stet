@@ -20,7 +20,7 @@ pub type Status = progress.Status
 pub type Job = later fn()
 
 // One harness that's being built. It's unique because a copy would run each job a second time.
-pub unique type Assembly { progress: Progress, jobs: Map<Text, Job> }
+pub unique type Assembly { internal readonly progress: Progress, jobs: Map<Text, Job> }
   claim every branch: Text { @jobs.has(branch) == (@progress.status(branch) is not none) }
   claim every pub method {
     identical(@progress.wires, old @progress.wires) and if fails { identical(self, old self) }
@@ -54,12 +54,16 @@ pub fn assemble<R: Owned, E>(
 }
 
 fn Assembly.start(formboard: Board, job_for: fn(Str) -> Job) -> Assembly {
-  claim identical(result.progress.wires, formboard.wires) and result.progress.down.is_empty()
+  claim result.is_fresh(formboard)
 
   start = Progress.new(formboard.wires)
   var jobs = Map<Text, Job>()
   branches = start.branches_with(:waiting)
-  for branch in branches { jobs[branch] = job_for(branch) }
+  for done, branch in branches {
+    invariant every name: Text { jobs.has(name) == branches[..done].has(name) }
+
+    jobs[branch] = job_for(branch)
+  }
 
   Assembly { progress: start, jobs }
 }
@@ -164,6 +168,13 @@ fn Assembly.run_job(self, branch: Str) {
 
   job = @jobs[branch]
   job()
+}
+
+// Whether it has this board's wires, none is down, and each branch with wires is waiting.
+internal spec fn Assembly.is_fresh(self, formboard: Board) -> Bool {
+  identical(@progress.wires, formboard.wires) and @progress.down.is_empty() and every branch: Text {
+    if @progress.has_wires(branch) { @status(branch) == :waiting } else { @status(branch) is none }
+  }
 }
 
 // How many times a branch's job has run, if the branch has one.

@@ -1,8 +1,31 @@
 // Rules that span several calls. This file is only here for its proofs.
 
-import ./layup { Assembly }
+import ./layup { Assembly, Board, Job }
 
 pub type Report = laid(Text) | pulled(Text) | retaped(Text)
+
+// `assemble` calls work once, with a fresh assembly, and runs no job itself.
+pub fn starts_fresh(formboard: Board) {
+  claim expect_fresh.calls.size == 1
+  claim Assembly.run_job never called
+
+  // Any job may wait forever, so this also rules out one that's called without run_job.
+  claim terminates
+
+  layup.assemble(formboard, idle_job, (edit assembly) => expect_fresh(assembly, formboard))
+}
+
+// Following the laying order from start to finish is never refused, and runs the job of each branch
+// with wires exactly once.
+pub fn order_tapes_every_branch(formboard: Board, watched: Str) {
+  claim succeeds
+  claim if succeeds {
+    Assembly.run_job(branch: watched).calls.size
+      == if has_wires(formboard, watched) { 1 } else { 0 }
+  }
+
+  layup.assemble(formboard, idle_job, (edit assembly) => lay_all(edit assembly, formboard, watched))
+}
 
 // Whatever is reported, and in whatever order, a branch's job runs once if the branch stops
 // waiting, and otherwise not at all.
@@ -43,4 +66,39 @@ fn apply(edit assembly: Assembly, report: Report) {
     :pulled(wire) => assembly.pull(wire) catch _ {}
     :retaped(branch) => assembly.mark_retaped(branch) catch _ {}
   }
+}
+
+fn lay_all(edit assembly: Assembly, formboard: Board, watched: Str) {
+  proved require assembly.is_fresh(formboard)
+  claim succeeds
+  claim if succeeds {
+    Assembly.run_job(branch: watched).calls.size
+      == if has_wires(formboard, watched) { 1 } else { 0 }
+  }
+
+  spec at_first = assembly.runs_so_far(watched)
+  order = formboard.laying_order()
+  for done, wire in order {
+    invariant identical(assembly.progress.wires, formboard.wires)
+    invariant every laid in order[..done] { assembly.progress.down.has(laid.name) }
+    invariant Assembly.run_job(branch: watched).calls.size
+      == assembly.runs_so_far(watched) - at_first
+
+    assembly.lay(wire.name)
+  }
+
+  prove every name, _ in formboard.wires { assembly.progress.down.has(name) }
+  prove assembly.status(watched) != :waiting
+}
+
+fn idle_job(_branch: Str) -> Job {
+  () => {}
+}
+
+fn expect_fresh(assembly: Assembly, formboard: Board) {
+  proved require assembly.is_fresh(formboard)
+}
+
+spec fn has_wires(formboard: Board, branch: Str) -> Bool {
+  any _, wire in formboard.wires { wire.route.has(branch) }
 }
