@@ -28,5 +28,5 @@
 - Jobs that are due together run one after another, in the order of the wire's route, and have all
   finished when `lay` returns.
 - `branches_with` lists branches in the order that routes first reach them, taking the wires in the
-  order that they were added.
+  order that they were added. `assemble` asks for their jobs in that order too.
 - Names are compared exactly, and a wire may have the same name as a branch.

@@ -1,8 +1,14 @@
 // Rules that span several calls. This file is only here for its proofs.
 
 import ./layup { Assembly, Board, Job }
+import ./progress { Progress }
 
 pub type Report = laid(Text) | pulled(Text) | retaped(Text)
+
+// Stands for whatever a caller does when it's asked for a job, such as numbering a label.
+pub port Serials {
+  reserve(branch: Text)
+}
 
 // `assemble` calls work once, with a fresh assembly, and runs no job itself.
 pub fn starts_fresh(formboard: Board) {
@@ -13,6 +19,18 @@ pub fn starts_fresh(formboard: Board) {
   claim terminates
 
   layup.assemble(formboard, idle_job, (edit assembly) => expect_fresh(assembly, formboard))
+}
+
+// `assemble` asks for the job of each branch with wires exactly once, and for no other job.
+pub fn asks_for_each_job_once(formboard: Board) {
+  claim every branch: Text {
+    Serials.reserve.calls.map(call => call.args.branch).count_of(branch)
+      == if has_wires(formboard, branch) { 1 } else { 0 }
+  }
+
+  layup.assemble(formboard, numbered_job, (edit _) => {})
+  prove Serials.reserve.calls.map(call => call.args.branch)
+    == Progress.new(formboard.wires).branches_with(:waiting)
 }
 
 // Following the laying order from start to finish is never refused, and runs the job of each branch
@@ -93,6 +111,11 @@ fn lay_all(edit assembly: Assembly, formboard: Board, watched: Str) {
 
 fn idle_job(_branch: Str) -> Job {
   () => {}
+}
+
+fn numbered_job(branch: Str) -> Job {
+  Serials.reserve(branch)
+  idle_job(branch)
 }
 
 fn expect_fresh(assembly: Assembly, formboard: Board) {

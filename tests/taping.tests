@@ -5,6 +5,11 @@ import ./station { FakeStation, Station, signal_station }
 
 with Station = FakeStation {}
 
+// Numbers a label when its job is asked for.
+port Serials {
+  reserve(branch: Text)
+}
+
 fn car() -> Board {
   var board = car_branches()
   board.add_wire("radio", ["trunk", "dash"], :left)
@@ -48,6 +53,21 @@ test "a branch with no wires is never asked for a job" {
     (edit assembly) => assembly.status("roof"),
   )
   expect status is none
+}
+
+test "each job is asked for once, before the work begins" {
+  layup.assemble(
+    car(),
+    branch => {
+      Serials.reserve(branch)
+      signal_station(branch)
+    },
+    (edit assembly) => {
+      expect Serials.reserve.calls.size == 4
+      for wire in ["radio", "lock", "mirror"] { assembly.lay(wire) }
+    },
+  )
+  expect Serials.reserve.calls.map(call => call.args.branch) == ["trunk", "dash", "body", "door"]
 }
 
 test "each harness on a board has jobs of its own" {
