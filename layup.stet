@@ -165,10 +165,14 @@ pub fn Assembly.branches_with(self, status: Status) -> List<Text> {
 fn Assembly.run_job(self, branch: Str) {
   // Nobody is told to tape a bundle that's missing a wire.
   proved require @progress.has_wires(branch) and @progress.is_complete(branch)
+  claim call_once.calls.size == 1
 
-  job = @jobs[branch]
-  job()
+  call_once(@jobs[branch])
 }
+
+// A claim can't count the calls of a later function, but a proof can follow a closure. So this
+// takes any function, and proved.stet shows that it calls it once.
+internal fn call_once(job: fn()) { job() }
 
 // Whether it has this board's wires, none is down, and each branch with wires is waiting.
 internal spec fn Assembly.is_fresh(self, formboard: Board) -> Bool {

@@ -1,6 +1,6 @@
 // Rules that span several calls. This file is only here for its proofs.
 
-import ./layup { Assembly, Board, Job }
+import ./layup { Assembly, Board, Job, call_once }
 import ./progress { Progress }
 
 pub type Report = laid(Text) | pulled(Text) | retaped(Text)
@@ -31,6 +31,15 @@ pub fn asks_for_each_job_once(formboard: Board) {
   layup.assemble(formboard, numbered_job, (edit _) => {})
   prove Serials.reserve.calls.map(call => call.args.branch)
     == Progress.new(formboard.wires).branches_with(:waiting)
+}
+
+// Running a job calls it exactly once.
+pub fn calls_job_once() -> Int {
+  claim result == 1
+
+  var calls = 0
+  call_once(() => calls += 1)
+  calls
 }
 
 // Following the laying order from start to finish is never refused, and runs the job of each branch
