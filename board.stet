@@ -37,7 +37,7 @@ pub type Board { internal readonly tree: Tree, pub readonly wires: Map<Text, Wir
 
 // Makes a board that has only its trunk, which is the branch that all the others come from.
 pub fn Board.new(trunk: Str) -> Board {
-  claim result.wires.is_empty()
+  claim result.tree.is_lone_trunk(trunk) and result.wires.is_empty()
 
   Board { tree: Tree.new(trunk), wires: Map() }
 }
@@ -45,7 +45,12 @@ pub fn Board.new(trunk: Str) -> Board {
 // Adds a fork at the far end of parent, to the right of the forks that it already has.
 pub fn Board.add_branch(edit self, name: Str, parent: Str) fails BoardError {
   claim succeeds == ((old @tree).has(parent) and not (old @tree).has(name))
-  claim if succeeds { @tree.is_fork(parent, name) } else { identical(self, old self) }
+  claim if succeeds {
+    @tree.gained_fork(old @tree, parent, name)
+  } else {
+    identical(self, old self)
+  }
+
   claim identical(@wires, old @wires)
 
   if @tree.has(name) { fail :repeated_branch(name) }
@@ -66,6 +71,7 @@ pub fn Board.add_wire(edit self, name: Str, route: [Text], exit: Side) fails Boa
     other == name or @wires.get(other) == (old @wires).get(other)
   }
 
+  claim if succeeds { @wires.keys() == (old @wires).keys() + [name] }
   claim identical(@tree, old @tree)
 
   if @wires.has(name) { fail :repeated_wire(name) }

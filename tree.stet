@@ -4,11 +4,16 @@
 // two forks of one branch, the one with the lower number is on the left.
 pub type Tree { pub readonly numbers: Map<Text, Size>, pub readonly parents: List<Size?> }
   claim every _, number in @numbers { number < @parents.size }
+  claim every branch, number in @numbers {
+    every other, other_number in @numbers { branch == other or number != other_number }
+  }
   claim every fork, parent in @parents {
     if parent is some(number) { number < fork }
   }
 
 pub fn Tree.new(trunk: Str) -> Tree {
+  claim result.is_lone_trunk(trunk)
+
   var numbers = Map<Text, Size>()
   numbers[trunk] = 0
   Tree { numbers, parents: [none] }
@@ -24,11 +29,7 @@ pub fn Tree.is_fork(self, parent: Str, fork: Str) -> Bool {
 // Adds a fork to the right of those that parent already has.
 pub fn Tree.add_fork(edit self, parent: Str, fork: Str) {
   require @has(parent), not @has(fork)
-  claim @is_fork(parent, fork)
-  claim every branch, number in old @numbers {
-    @numbers.get(branch) == number and number < @numbers[fork]
-  }
-
+  claim @gained_fork(old self, parent, fork)
   claim (old @parents).is_prefix_of(@parents)
 
   parent_number = @numbers[parent]
@@ -41,4 +42,21 @@ pub spec fn Tree.is_route(self, route: [Text]) -> Bool {
   route.size > 0
     and (every branch in route { @has(branch) })
     and every step in 1..route.size { @is_fork(route[step - 1], route[step]) }
+}
+
+pub spec fn Tree.is_lone_trunk(self, trunk: Str) -> Bool {
+  (every branch: Text { @has(branch) == (branch == trunk) }) and not @is_fork(trunk, trunk)
+}
+
+// Whether this is the tree from before with just one more branch, which is parent's rightmost fork.
+pub spec fn Tree.gained_fork(self, before: Tree, parent: Str, fork: Str) -> Bool {
+  (every branch: Text { @has(branch) == (branch == fork or before.has(branch)) })
+    and (every from: Text {
+      every to: Text {
+        @is_fork(from, to) == ((from == parent and to == fork) or before.is_fork(from, to))
+      }
+    })
+    and every branch, number in before.numbers {
+      @numbers.get(branch) == number and number < @numbers[fork]
+    }
 }
