@@ -20,6 +20,14 @@ pub fn Board.laying_order(self) -> List<Wire> {
     every earlier in 0..later { leave_exits_clear(result[earlier], result[later]) }
   }
 
+  claim every later in 0..result.size {
+    every earlier in 0..later {
+      if share_exit(result[earlier], result[later]) {
+        appears_before(@wires.values(), result[earlier], result[later])
+      }
+    }
+  }
+
   spans = spans_of(@tree)
   var order = @wires.values()
   order.sort_by_int(wire => exit_number(@tree, spans, wire))
@@ -30,6 +38,18 @@ pub fn Board.laying_order(self) -> List<Wire> {
     every earlier in 0..later { never_cross(@tree, order[earlier], order[later]) }
   } by {
     sorted_wires_never_cross(@tree, spans, order[earlier], order[later])
+  }
+
+  prove every later in 0..order.size {
+    every earlier in 0..later {
+      if share_exit(order[earlier], order[later]) {
+        appears_before(@wires.values(), order[earlier], order[later])
+      }
+    }
+  } by {
+    tied_items_kept_order(order, @wires.values(), earlier, later, (a, b) => {
+      exit_number(@tree, spans, a) < exit_number(@tree, spans, b)
+    })
   }
 
   order
@@ -57,10 +77,13 @@ spec fn way_out(tree: Tree, wire: Wire, step: Int) -> Int {
 
 // Whether neither wire lies between the other and its exit, unless it leaves there too.
 spec fn leave_exits_clear(on_left: Wire, on_right: Wire) -> Bool {
-  share_exit = on_left.route.last() == on_right.route.last() and on_left.exit == on_right.exit
   left_is_blocked = on_left.exit == :right and passes_exit(on_right, on_left)
   right_is_blocked = on_right.exit == :left and passes_exit(on_left, on_right)
-  share_exit or not (left_is_blocked or right_is_blocked)
+  share_exit(on_left, on_right) or not (left_is_blocked or right_is_blocked)
+}
+
+spec fn share_exit(a: Wire, b: Wire) -> Bool {
+  a.route.last() == b.route.last() and a.exit == b.exit
 }
 
 spec fn passes_exit(wire: Wire, leaving: Wire) -> Bool {
