@@ -90,7 +90,7 @@ spec fn passes_exit(wire: Wire, leaving: Wire) -> Bool {
   leaving.route.last() is some(branch) and wire.route.has(branch)
 }
 
-fn exit_number(tree: Tree, spans: [Span], wire: Wire) -> Int {
+inline fn exit_number(tree: Tree, spans: [Span], wire: Wire) -> Int {
   span = spans[tree.numbers[wire.route[wire.route.size - 1]]]
   match wire.exit {
     :left => span.left

@@ -81,6 +81,9 @@ fn rooms_for(tree: Tree) -> List<Room> {
     // A parent only grows leftward, so the forks that are already placed still fit.
     invariant fit_from(fork, rooms, tree.parents)
 
+    // A fork's room only moves into its parent's, so no width can overflow.
+    invariant rooms[..fork].sum(room => room.width + 1) <= 2 * rooms.size
+
     parent = tree.parents[fork] else continue
     rooms[fork].inset = rooms[parent].width
     rooms[parent].width += rooms[fork].width + 1

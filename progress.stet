@@ -172,7 +172,7 @@ fn add_missing(edit bundles: Map<Text, Bundle>, wire: Str, route: [Text]) {
 
 // Returns the branches that become due.
 fn remove_missing(edit bundles: Map<Text, Bundle>, wire: Str, route: [Text]) -> List<Text> {
-  require every branch in route { bundles.has(branch) }
+  proved require every branch in route { bundles.has(branch) }
   claim lost_missing(old bundles, bundles, wire, route, result)
 
   var due = List<Text>()
