@@ -100,3 +100,27 @@ test "a job that waits has finished by the time lay returns" {
     expect Station.taped == ["dash"]
   })
 }
+
+test "jobs that are due still run if lay's time runs out among them" {
+  layup.assemble(car(), signal_slowly, (edit assembly) => {
+    assembly.lay("radio")
+    assembly.lay("mirror")
+    expect tasks.within(90s, () => assembly.lay("lock")) is :cut_short(_)
+    expect Station.taped == ["dash", "trunk", "body", "door"]
+  })
+}
+
+test "harnesses that are built at the same time on one board don't affect each other" {
+  board = car()
+  wires: List<Text> = ["radio", "radio", "lock"]
+  taped = simulate(only: [], () => tasks.map(wires, wire => {
+    layup.assemble(board, signal_slowly, (edit assembly) => {
+      assembly.lay("mirror")
+      assembly.lay(wire)
+      assembly.branches_with(:taped).join(" ")
+    })
+  }))
+
+  expect taped == ["dash", "dash", "body door"]
+  expect Station.taped.sorted() == ["body", "dash", "dash", "door"]
+}
