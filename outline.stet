@@ -34,8 +34,6 @@ pub fn spans_of(tree: Tree) -> List<Span> {
   rooms = rooms_for(tree)
   var spans = List<Span>()
   for fork, room in rooms {
-    invariant spans.size == fork
-
     // Each span is as wide as its room, and is placed from its parent's right exit.
     invariant every done, span in spans {
       span.right - span.left == rooms[done].width

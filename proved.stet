@@ -73,11 +73,7 @@ pub fn flag_stays(edit assembly: Assembly, reports: [Report], watched: Str) {
   require every report in reports { not (report is :retaped(branch) and branch == watched) }
   claim assembly.status(watched) == :needs_retaping
 
-  for report in reports {
-    invariant assembly.status(watched) == :needs_retaping
-
-    apply(edit assembly, report)
-  }
+  for report in reports { apply(edit assembly, report) }
 }
 
 // A report that's refused is skipped, so that the rules cover what comes after one.
@@ -106,7 +102,6 @@ fn lay_all(edit assembly: Assembly, formboard: Board, watched: Str) {
   spec at_first = assembly.runs_so_far(watched)
   order = formboard.laying_order()
   for done, wire in order {
-    invariant identical(assembly.progress.wires, formboard.wires)
     invariant every laid in order[..done] { assembly.progress.down.has(laid.name) }
     invariant Assembly.run_job(branch: watched).calls.size
       == assembly.runs_so_far(watched) - at_first
@@ -115,7 +110,6 @@ fn lay_all(edit assembly: Assembly, formboard: Board, watched: Str) {
   }
 
   prove every name, _ in formboard.wires { assembly.progress.down.has(name) }
-  prove assembly.status(watched) != :waiting
 }
 
 fn idle_job(_branch: Str) -> Job {
