@@ -91,18 +91,54 @@ assembly is only kept in memory, and a new one starts with no wires down.
 
 ## What's proved
 
-- The laying order has each of the board's wires exactly once.
-- Within every branch, no two wires in the order cross at an exit or a fork, and no wire lies
-  between another and its exit unless it leaves there too.
+The board and its order:
+
+- A new board has only its trunk. A branch is accepted exactly when its name is new and its parent
+  is on the board, and it becomes that parent's rightmost fork.
 - A wire is accepted exactly when its name is new and its route joins up, so every such board has
   an order.
+- The laying order has each of the board's wires exactly once. Wires that share an exit stay in the
+  order that they were added.
+- Within every branch, no two wires in the order cross at an exit or a fork, and no wire lies
+  between another and its exit unless it leaves there too.
+
+Taping:
+
+- `assemble` asks `job_for` exactly once for each branch that has wires, and for no other. It runs
+  no job, and hands over an assembly in which no wire is down and each of those branches is waiting.
 - `lay` runs a branch's job exactly when the branch was waiting and all of its wires are now down.
   Over any run of lays, pulls and retapings, the job runs once if that happens, and otherwise never.
-- A branch never shows as taped while one of its wires is up. Pulling a wire flags each taped
-  branch on its route, and only `mark_retaped` on that branch, with its wires down, clears the flag.
+- Laying the wires in the laying order is never refused, and runs every job exactly once.
+- A branch has a status exactly when it has wires. It never shows as taped while one of them is up,
+  or as waiting once they're all down. `branches_with` lists just the branches that have the status,
+  each once.
+- Pulling a wire flags each taped branch on its route, and changes no other status. Only
+  `mark_retaped` on that branch clears the flag, and it's accepted exactly when the branch has wires
+  and they're all down.
+- A refused report gives the right `ReportError`, and the wire that `wire_missing` names really is
+  missing from that branch.
 
-The proofs about jobs count the calls of the two-line function that looks up a branch's job and
-runs it. That it finds and runs the job that `job_for` gave is only tested. So are the order of
-wires that share an exit, the order of jobs that are due together, and which error a refusal gives.
-The tests compare the package with plain models on generated boards and reports, and build one
-harness of 200,000 wires. Lookups and arithmetic are checked at run time where they aren't proved.
+A refused call changes nothing, and no lookup or arithmetic in the package can panic.
+
+### Where the proofs stop
+
+- They're about calls that return. Your job, `job_for` or `work` may still panic or wait forever,
+  and then the jobs that were due after it don't run.
+- The rules about `assemble` are proved for any board, but with the stand-ins for `job_for` and
+  `work` that are in proved.stet.
+- The proofs count the jobs that `lay` runs through `run_job` and `call_once`, which are each proved
+  to make one call. If a change had `lay` or `run_job` also call a job directly, only the tests
+  would notice.
+- No wires cross if they're laid in the order. Nothing checks that they are.
+
+### What's only tested
+
+- That the job which runs for a branch is the one that `job_for` gave for it.
+- The order of jobs that are due together, of the calls of `job_for`, and of `branches_with`.
+- Which `BoardError` a refusal gives, and the text of all nine errors.
+- That due jobs still run when the caller's time limit passes, and that harnesses built at the same
+  time don't affect each other.
+- That a program which copies an assembly, and so could run a job twice, doesn't compile.
+
+The tests also compare the package with plain models on generated boards and reports, and build one
+harness of 200,000 wires.
