@@ -110,6 +110,22 @@ test "jobs that are due still run if lay's time runs out among them" {
   })
 }
 
+// Like a real printer's, this job's work is lost if its wait is interrupted.
+fn print_label(branch: Str) -> Job {
+  () => {
+    if tasks.sleep(1s) is :woke { Station.tape(branch) }
+  }
+}
+
+test "a time limit that passes among the jobs costs no label" {
+  layup.assemble(car(), print_label, (edit assembly) => {
+    assembly.lay("radio")
+    assembly.lay("mirror")
+    tasks.limit_waits(1500ms, () => assembly.lay("lock"))
+    expect Station.taped == ["dash", "trunk", "body", "door"]
+  })
+}
+
 test "harnesses that are built at the same time on one board don't affect each other" {
   board = car()
   wires: List<Text> = ["radio", "radio", "lock"]
