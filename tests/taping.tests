@@ -1,5 +1,5 @@
-import layup { Board, Job }
-import tasks
+import layup { Assembly, Board, Job }
+import tasks { Within }
 import ./boards { car_branches }
 import ./station { FakeStation, Station, signal_station }
 
@@ -111,9 +111,9 @@ test "jobs that are due still run if lay's time runs out among them" {
 }
 
 // Like a real printer's, this job's work is lost if its wait is interrupted.
-fn print_label(branch: Str) -> Job {
+fn print_label(branch: Str, print_time: Duration = 1s) -> Job {
   () => {
-    if tasks.sleep(1s) is :woke { Station.tape(branch) }
+    if tasks.sleep(print_time) is :woke { Station.tape(branch) }
   }
 }
 
@@ -124,6 +124,38 @@ test "a time limit that passes among the jobs costs no label" {
     tasks.limit_waits(1500ms, () => assembly.lay("lock"))
     expect Station.taped == ["dash", "trunk", "body", "door"]
   })
+}
+
+type Interruption = time_limit | cancel
+
+fn lay_until(edit assembly: Assembly, wire: Str, how: Interruption, delay: Duration) -> Within<()> {
+  match how {
+    :time_limit => tasks.within(delay, () => assembly.lay(wire))
+    :cancel => tasks.cancel_when(
+      () => tasks.within(1h, () => assembly.lay(wire)),
+      () => { _ = tasks.sleep(delay) },
+    )
+  }
+}
+
+test "whenever lay is interrupted, its jobs get 5 s more, and the caller is told" {
+  how = each(Interruption.all)
+  delay = 1s * each(0..14)
+  print_time = 1s * each(0..5) + 10ms  // The 10 ms rules out ties.
+  due: List<Text> = ["trunk", "body", "door"]
+  layup.assemble(
+    car(),
+    branch => print_label(branch, print_time),
+    (edit assembly) => {
+      assembly.lay("radio")
+      assembly.lay("mirror")
+      outcome = lay_until(edit assembly, "lock", how, delay)
+
+      in_time = due.first_items((delay + 5s).ms() / print_time.ms())
+      expect Station.taped[1..] == in_time
+      expect (outcome is :cut_short(_)) == (delay < print_time * due.size)
+    },
+  )
 }
 
 test "harnesses that are built at the same time on one board don't affect each other" {
