@@ -10,6 +10,10 @@
 - **Does retaping run the job again?** SPEC.md says that a job runs exactly once, so it doesn't.
   The flag stays until someone reports that the branch was retaped.
 - **Is a branch with no wires taped?** It has no last wire and no bundle, so it has no job.
+- **What if there's no time left to run a job?** Once the caller is canceled or past its time limit,
+  due jobs get 5 s more. One that comes after that is used up, though it can't wait, save or send.
+  It could instead be held for a later report, but then a branch could have all of its wires down
+  and not be taped, and its job might never run.
 
 ## Rules that must always hold
 1. The laying order has each wire exactly once.

@@ -4,7 +4,8 @@ A Stet package for building wire harnesses on a formboard. It works out an order
 in so that none has to cross another to reach its exit. It also holds a taping job for each branch,
 and runs that job when the branch's last wire is reported down.
 
-Add it to your project with `stet add PATH/TO/layup shop/layup`. It needs no grants.
+Add it to your project with `stet add PATH/TO/layup shop/layup`. To call `lay`, write
+`may use tasks` below its entry in your package.stet. It needs no other grant.
 
 ```stet
 import shop/layup { Board, Job }
@@ -89,6 +90,12 @@ A report that's refused fails with a `ReportError`, and changes nothing. A job c
 and wait. It can't fail and is never run again, so it has to deal with a jammed printer itself. An
 assembly is only kept in memory, and a new one starts with no wires down.
 
+If your task is canceled or its time limit passes, the jobs that are due get 5 s more between them,
+which is the most that Stet lets a package add. Your own cleanups share that time. After it, the
+jobs are still called and their branches show as taped, but their waits, saves and sends fail. So
+wrap a job that may need longer in `tasks.uncanceled`. A `tasks.within` around `lay` returns
+`:cut_short` if the interruption came before the jobs had ended, even if they then finished.
+
 ## What's proved
 
 The board and its order:
@@ -136,8 +143,9 @@ A refused call changes nothing, and no lookup or arithmetic in the package can p
 - That the job which runs for a branch is the one that `job_for` gave for it.
 - The order of jobs that are due together, of the calls of `job_for`, and of `branches_with`.
 - Which `BoardError` a refusal gives, and the text of all nine errors.
-- That due jobs still run when the caller's time limit passes, and that harnesses built at the same
-  time don't affect each other.
+- That due jobs get 5 s more after a cancel or a time limit, and that the caller is told of it. The
+  proofs only say that a job is called, and not that it has time to do its work.
+- That harnesses built at the same time don't affect each other.
 - That a program which copies an assembly, and so could run a job twice, doesn't compile.
 
 The tests also compare the package with plain models on generated boards and reports, and build one

@@ -7,6 +7,7 @@ must be proved
 must not panic
 
 import runs
+import tasks
 import ./board
 import ./progress { Progress, runs_through }
 
@@ -70,7 +71,8 @@ fn Assembly.start(formboard: Board, job_for: fn(Str) -> Job) -> Assembly {
 }
 
 // Reports that a wire is down, and runs the job of each branch that this completes for the first
-// time. Those run one after another, in the order of the wire's route.
+// time. Those run one after another, in the order of the wire's route. If the caller is canceled or
+// its time limit passes, they get 5 s more between them.
 pub fn Assembly.lay(edit self, wire: Str) fails ReportError uses tasks {
   claim if @progress.wires.has(wire) { succeeds } else { fails :unknown_wire(wire) }
   claim if succeeds {
@@ -168,7 +170,11 @@ fn Assembly.run_job(self, branch: Str) {
   proved require @progress.has_wires(branch) and @progress.is_complete(branch)
   claim call_once.calls.size == 1
 
-  call_once(@jobs[branch])
+  // A job has only this one run, and in a canceled task its waits, saves and sends would all fail.
+  as_cleanup(() => call_once(@jobs[branch]))
+
+  // A cleanup hides the cancel from the caller's `tasks.within`, but asking reveals it.
+  _ = tasks.is_canceled()
 }
 
 // A claim can't count the calls of a later function, but a proof can follow a closure. So this
