@@ -133,9 +133,9 @@ A refused call changes nothing, and no lookup or arithmetic in the package can p
   and then the jobs that were due after it don't run.
 - The rules about `assemble` are proved for any board, but with the stand-ins for `job_for` and
   `work` that are in proved.stet.
-- The proofs count the jobs that `lay` runs through `run_job` and `call_once`, which are each proved
-  to make one call. If a change had `lay` or `run_job` also call a job directly, only the tests
-  would notice.
+- The proofs count the calls of `Jobs.run`, which is proved to call a job once through `call_once`.
+  No code outside jobs.stet can reach a job. If a change to that file also called one directly, or
+  handed one out, no proof would notice.
 - No wires cross if they're laid in the order. Nothing checks that they are.
 
 ### What's only tested

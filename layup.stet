@@ -7,8 +7,8 @@ must be proved
 must not panic
 
 import runs
-import tasks
 import ./board
+import ./jobs { Jobs }
 import ./progress { Progress, runs_through }
 
 pub type Board = board.Board
@@ -19,10 +19,10 @@ pub type ReportError = progress.ReportError
 pub type Status = progress.Status
 
 // A job may use ports and wait. It runs only once, so it has to handle its own failures.
-pub type Job = later fn()
+pub type Job = jobs.Job
 
 // One harness that's being built. It's unique because a copy would run each job a second time.
-pub unique type Assembly { internal readonly progress: Progress, jobs: Map<Text, Job> }
+pub unique type Assembly { internal readonly progress: Progress, jobs: Jobs }
   claim every branch: Text { @jobs.has(branch) == (@progress.status(branch) is not none) }
   claim every pub method {
     identical(@progress.wires, old @progress.wires) and if fails { identical(self, old self) }
@@ -39,8 +39,9 @@ pub unique type Assembly { internal readonly progress: Progress, jobs: Map<Text,
     }
   }
 
-// A method that only reads isn't covered above, so this keeps it from running a job.
+// A method that only reads isn't covered above, so these keep it from running a job.
 claim never uses Assembly.run_job except [Assembly.lay]
+claim never uses Jobs.run except [Assembly.run_job]
 
 // Builds one harness on a board. It asks job_for for the job of each branch that has wires, and
 // then calls work, which reports the wires as they're laid and pulled.
@@ -59,15 +60,7 @@ fn Assembly.start(formboard: Board, job_for: fn(Str) -> Job) -> Assembly {
   claim result.is_fresh(formboard)
 
   start = Progress.new(formboard.wires)
-  var jobs = Map<Text, Job>()
-  branches = start.branches_with(:waiting)
-  for done, branch in branches {
-    invariant every name: Text { jobs.has(name) == branches[..done].has(name) }
-
-    jobs[branch] = job_for(branch)
-  }
-
-  Assembly { progress: start, jobs }
+  Assembly { progress: start, jobs: Jobs.new(start.branches_with(:waiting), job_for) }
 }
 
 // Reports that a wire is down, and runs the job of each branch that this completes for the first
@@ -168,18 +161,10 @@ pub fn Assembly.branches_with(self, status: Status) -> List<Text> {
 fn Assembly.run_job(self, branch: Str) {
   // Nobody is told to tape a bundle that's missing a wire.
   proved require @progress.has_wires(branch) and @progress.is_complete(branch)
-  claim call_once.calls.size == 1
+  claim Jobs.run.calls.size == 1 and Jobs.run(branch: branch) called
 
-  // A job has only this one run, and in a canceled task its waits, saves and sends would all fail.
-  as_cleanup(() => call_once(@jobs[branch]))
-
-  // A cleanup hides the cancel from the caller's `tasks.within`, but asking reveals it.
-  _ = tasks.is_canceled()
+  @jobs.run(branch)
 }
-
-// A claim can't count the calls of a later function, but a proof can follow a closure. So this
-// takes any function, and proved.stet shows that it calls it once.
-internal fn call_once(job: fn()) { job() }
 
 // Whether it has this board's wires, none is down, and each branch with wires is waiting.
 internal spec fn Assembly.is_fresh(self, formboard: Board) -> Bool {

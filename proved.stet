@@ -1,6 +1,7 @@
 // Rules that span several calls. This file is only here for its proofs.
 
-import ./layup { Assembly, Board, Job, call_once }
+import ./jobs { call_once }
+import ./layup { Assembly, Board, Job }
 import ./progress { Progress }
 
 pub type Report = laid(Text) | pulled(Text) | retaped(Text)
