@@ -70,6 +70,23 @@ test "each job is asked for once, before the work begins" {
   expect Serials.reserve.calls.map(call => call.args.branch) == ["trunk", "dash", "body", "door"]
 }
 
+test "names that look alike each keep their own wire and job" {
+  names: List<Text> = ["door", "Door", "DOOR", "door ", " door", "door 1", "door 01", "döör", ""]
+  var board = Board.new("trunk")
+  for name in names {
+    board.add_branch(name, parent: "trunk")
+    board.add_wire(name, [name], :left)  // Each wire has the same name as its branch.
+  }
+
+  expect board.laying_order().map(wire => wire.name) == names
+  layup.assemble(board, signal_station, (edit assembly) => {
+    for done, name in names {
+      assembly.lay(name)
+      expect Station.taped == names[..done + 1]
+    }
+  })
+}
+
 test "each harness on a board has jobs of its own" {
   board = car()
   for _ in 0..2 {
