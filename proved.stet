@@ -1,5 +1,7 @@
 // Rules that span several calls. This file is only here for its proofs.
 
+must be proved
+
 import ./jobs { call_once }
 import ./layup { Assembly, Board, Job }
 import ./progress { Progress }
