@@ -113,6 +113,7 @@ Taping:
 
 - `assemble` asks `job_for` exactly once for each branch that has wires, and for no other. It runs
   no job, and hands over an assembly in which no wire is down and each of those branches is waiting.
+  It calls `work` once, and fails if that does.
 - `lay` runs a branch's job exactly when the branch was waiting and all of its wires are now down.
   Over any run of lays, pulls and retapings, the job runs once if that happens, and otherwise never.
 - Laying the wires in the laying order is never refused, and runs every job exactly once.

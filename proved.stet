@@ -8,6 +8,9 @@ import ./progress { Progress }
 
 pub type Report = laid(Text) | pulled(Text) | retaped(Text)
 
+// Stands for any failure of a caller's work.
+pub data Abandoned {}
+
 // Stands for whatever a caller does when it's asked for a job, such as numbering a label.
 pub port Serials {
   reserve(branch: Text)
@@ -22,6 +25,15 @@ pub fn starts_fresh(formboard: Board) {
   claim terminates
 
   layup.assemble(formboard, idle_job, (edit assembly) => expect_fresh(assembly, formboard))
+}
+
+// If work fails, `assemble` fails too. It doesn't start again, which would repeat the jobs.
+pub fn failure_ends_assembly(formboard: Board) fails Abandoned {
+  claim fails
+  claim abandon.calls.size == 1
+  claim Assembly.run_job never called
+
+  layup.assemble(formboard, idle_job, (edit _) => abandon())
 }
 
 // `assemble` asks for the job of each branch with wires exactly once, and for no other job.
@@ -123,6 +135,8 @@ fn numbered_job(branch: Str) -> Job {
   Serials.reserve(branch)
   idle_job(branch)
 }
+
+fn abandon() { fail Abandoned {} }
 
 fn expect_fresh(assembly: Assembly, formboard: Board) {
   proved require assembly.is_fresh(formboard)

@@ -104,6 +104,15 @@ test "a refused report ends the work unless it's caught" {
   ) fails :unknown_wire("aerial")
 }
 
+test "work that fails partway repeats no job, and runs none that's still waiting" {
+  expect layup.assemble(car(), signal_station, (edit assembly) => {
+    assembly.lay("radio")
+    assembly.lay("aerial")
+  }) fails :unknown_wire("aerial")
+
+  expect Station.taped == ["dash"]
+}
+
 fn signal_slowly(branch: Str) -> Job {
   () => {
     _ = tasks.sleep(1m)
