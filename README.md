@@ -148,6 +148,7 @@ A refused call changes nothing, and no lookup or arithmetic in the package can p
   proofs only say that a job is called, and not that it has time to do its work.
 - That harnesses built at the same time don't affect each other.
 - That a program which copies an assembly, and so could run a job twice, doesn't compile.
+- That another project can import the package with just the one grant.
 
 The tests also compare the package with plain models on generated boards and reports, and build one
 harness of 200,000 wires.
