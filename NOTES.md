@@ -5,6 +5,14 @@
   promises an order for every board. That only holds if routes run outward: two wires that each
   join two tips of the tree can be forced to cross. So a route may start in any branch, but one
   that turns back is refused.
+- **How does a wire get into the branch where it starts?** SPEC.md only gives it an exit. So one that
+  starts partway out may begin between two wires that come from the trunk, which suits a splice. If
+  it has a connector there, it has to cross one of them. Wires could be given an entry side too, but
+  then some boards would have no order.
+- **Should a wire that's laid out of turn be refused?** SPEC.md doesn't say, and one that's laid
+  again is usually out of turn. So wires may be reported down in any order, and a bundle that this
+  twists is taped with no warning. `lay` could instead refuse a wire's first laying while one that
+  belongs to its left in the same branch is still up.
 - **Which side does the first wire lie on?** SPEC.md doesn't say. Here wires lie side by side, and
   the first one laid is leftmost, as seen facing away from the trunk's start.
 - **Does retaping run the job again?** SPEC.md says that a job runs exactly once, so it doesn't.
@@ -25,8 +33,6 @@
 
 ## Other rules
 - Wires that share an exit are laid in the order that they were added.
-- Wires may be reported down in any order, since one that's laid again is always out of turn. The
-  package doesn't warn of a crossing that this may cause.
 - A report that's already true changes nothing and isn't an error: laying a wire that's down,
   pulling one that's up, or retaping a branch that's taped.
 - Jobs that are due together run one after another, in the order of the wire's route, and have all

@@ -138,6 +138,8 @@ A refused call changes nothing, and no lookup or arithmetic in the package can p
   No code outside jobs.stet can reach a job. If a change to that file also called one directly, or
   handed one out, no proof would notice.
 - No wires cross if they're laid in the order. Nothing checks that they are.
+- They're about where wires leave a branch. A wire that starts partway out may start in the middle
+  of a bundle.
 
 ### What's only tested
 
