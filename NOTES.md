@@ -1,42 +1,43 @@
 # Notes
 
 ## Open questions
-- **Can a wire run back toward the trunk?** SPEC.md gives a wire one route and one exit side, and
-  promises an order for every board. That only holds if routes run outward: two wires that each
-  join two tips of the tree can be forced to cross. So a route may start in any branch, but one
-  that turns back is refused.
-- **How does a wire get into the branch where it starts?** SPEC.md only gives it an exit. So one that
-  starts partway out may begin between two wires that come from the trunk, which suits a splice. If
-  it has a connector there, it has to cross one of them. Wires could be given an entry side too, but
-  then some boards would have no order.
-- **Should a wire that's laid out of turn be refused?** SPEC.md doesn't say, and one that's laid
-  again is usually out of turn. So wires may be reported down in any order, and a bundle that this
-  twists is taped with no warning. `lay` could instead refuse a wire's first laying while one that
-  belongs to its left in the same branch is still up.
-- **Which side does the first wire lie on?** SPEC.md doesn't say. Here wires lie side by side, and
-  the first one laid is leftmost, as seen facing away from the trunk's start.
-- **Does retaping run the job again?** SPEC.md says that a job runs exactly once, so it doesn't.
-  The flag stays until someone reports that the branch was retaped.
-- **Is a branch with no wires taped?** It has no last wire and no bundle, so it has no job.
-- **What if there's no time left to run a job?** Once the caller is canceled or past its time limit,
-  due jobs get 5 s more. One that comes after that is used up, though it can't wait, save or send.
-  It could instead be held for a later report, but then a branch could have all of its wires down
-  and not be taped, and its job might never run.
+None.
 
 ## Rules that must always hold
-1. The laying order has each wire exactly once.
-2. Within every branch, no two wires in the order cross at an exit.
-3. A branch's taping job never runs before all of its wires are down.
-4. A branch's job runs once its last wire is down, and never again, even if a wire is pulled and
+1. The laying order has each wire and jumper exactly once.
+2. Within every branch, no two ordinary wires in the order cross at an exit.
+3. Wires and jumpers that are put in the places given, in any order of laying and pulling, lie as in
+   the layout, and no two cross at an exit within a branch.
+4. A branch's taping job never runs before all of its wires are down, including its jumpers.
+5. A branch's job runs once its last wire is down, and never again, even if a wire is pulled and
    laid again.
-5. A branch that loses a wire after it was taped is flagged, and stays flagged until it's retaped.
+6. A branch that loses a wire after it was taped is flagged, and stays flagged until it's retaped.
 
 ## Other rules
-- Wires that share an exit are laid in the order that they were added.
+- An ordinary wire's route may start in any branch, but one that turns back toward the trunk is
+  refused. A wire that starts at a connector partway out is a jumper.
+- A jumper's route goes from its first end inward, and then out to its second. It leaves out the
+  meeting branch, which is the outermost one that both ends are on or beyond.
+- Wires and jumpers share one set of names. A jumper is refused for a repeated name, then for an
+  unknown branch (first end first), and then for two ends on one branch.
+- Ordinary wires that share an exit are laid in the order that they were added. Jumpers follow all
+  the ordinary wires, in the order that they were added.
+- A branch's layout is sorted by the exit that each wire reaches going outward. At one exit, jumpers
+  from further left come first, then ordinary wires, then jumpers to further right.
+- A jumper crosses an ordinary wire that runs through its meeting branch and exits strictly between
+  its exits, and a jumper if each has an exit strictly between the other's. Nothing else crosses.
+- A wire that's laid out of turn is accepted. Its place can be asked whether it's up or down, and
+  asking changes nothing.
+- A jumper is laid and pulled whole. For taping, it's a wire of each branch on its route, and of no
+  other.
+- A branch with no wires has an empty layout, and no job.
+- Retaping doesn't run the job again.
+- A job that's due when the caller has no time left is still used up.
 - A report that's already true changes nothing and isn't an error: laying a wire that's down,
   pulling one that's up, or retaping a branch that's taped.
 - Jobs that are due together run one after another, in the order of the wire's route, and have all
   finished when `lay` returns.
-- `branches_with` lists branches in the order that routes first reach them, taking the wires in the
-  order that they were added. `assemble` asks for their jobs in that order too.
+- `branches_with` lists branches in the order that routes first reach them, taking the wires and
+  jumpers together in the order that they were added. `assemble` asks for their jobs in that order
+  too.
 - Names are compared exactly, and a wire may have the same name as a branch.
