@@ -7,9 +7,17 @@ import ./tree { Tree }
 // Left and right are as seen facing away from the start of the trunk.
 pub type Side = left | right
 
-// A route names the branches that the wire runs through, going outward. The wire leaves the board
-// at the far end of the last one.
-pub data Wire { name: Text, route: List<Text>, exit: Side }
+// A route names the branches that the wire runs through. An ordinary wire's goes outward, and it
+// leaves the board at the far end of the last one. A jumper's goes from its first end to its
+// second, and its exit is the side of the second.
+pub data Wire { name: Text, route: List<Text>, exit: Side, jumper: Box<Jumper>? = none }
+
+// One of the two exits at a branch's far end.
+pub data End { branch: Text, side: Side }
+
+// A jumper turns at the far end of its meeting branch, which isn't on its route. Before that, it
+// runs inward through the first inward_steps branches of its route.
+pub data Jumper { first: End, second: End, meeting: Text, inward_steps: Size }
 
 pub type BoardError =
   | repeated_branch(branch: Text)
@@ -32,8 +40,27 @@ BoardError is Shown {
   }
 }
 
+pub type JumperError =
+  | repeated_wire(jumper: Text)
+  | unknown_branch(jumper: Text, branch: Text)
+  | ends_on_one_branch(jumper: Text, branch: Text)
+
+JumperError is Shown {
+  fn text(self) -> Text {
+    match self {
+      :repeated_wire(jumper) => "there's already a wire named {jumper}"
+      :unknown_branch(jumper, branch) =>
+        "jumper {jumper} ends on {branch}, which isn't on the board"
+      :ends_on_one_branch(jumper, branch) => "jumper {jumper} has both of its ends on {branch}"
+    }
+  }
+}
+
+// Its wires include its jumpers, all in the order that they were added.
 pub type Board { internal readonly tree: Tree, pub readonly wires: Map<Text, Wire> }
-  claim every name, wire in @wires { wire.name == name and @tree.is_route(wire.route) }
+  claim every name, wire in @wires {
+    wire.name == name and (wire.jumper is not none or @tree.is_route(wire.route))
+  }
 
 // Makes a board that has only its trunk, which is the branch that all the others come from.
 pub fn Board.new(trunk: Str) -> Board {
@@ -84,4 +111,17 @@ pub fn Board.add_wire(edit self, name: Str, route: [Text], exit: Side) fails Boa
   }
 
   @wires[name] = Wire { name, route, exit }
+}
+
+// Adds a wire that runs from one exit to another, on a different branch.
+pub fn Board.add_jumper(edit self, name: Str, first: End, second: End) fails JumperError {
+  if @wires.has(name) { fail :repeated_wire(name) }
+  if not @tree.has(first.branch) { fail :unknown_branch(name, first.branch) }
+  if not @tree.has(second.branch) { fail :unknown_branch(name, second.branch) }
+  if first.branch == second.branch { fail :ends_on_one_branch(name, first.branch) }
+
+  ways = @tree.ways_between(first.branch, second.branch)
+  jumper = Jumper { first, second, meeting: ways.meeting, inward_steps: ways.to_first.size }
+  route = ways.to_first.reversed() + ways.to_second
+  @wires[name] = Wire { name, route, exit: second.side, jumper: Box.of(jumper) }
 }

@@ -13,6 +13,9 @@ import ./progress { Progress, runs_through }
 
 pub type Board = board.Board
 pub type BoardError = board.BoardError
+pub type End = board.End
+pub type Jumper = board.Jumper
+pub type JumperError = board.JumperError
 pub type Side = board.Side
 pub type Wire = board.Wire
 pub type ReportError = progress.ReportError

@@ -1,28 +1,38 @@
-// The order to lay a board's wires in. Wires lie side by side in a branch, and each one goes down
-// to the right of those before it. So none cross if they're sorted by where their exits come on the
-// board's outline.
+// The order to lay a board's wires in. Wires lie side by side in a branch, and each ordinary one
+// goes down to the right of those before it. So none of those cross if they're sorted by where
+// their exits come on the board's outline.
 
 part of board
 
 import ./outline { Span, is_outline, spans_of }
 
-// Returns the wires in the order to lay them. Those that share an exit stay in the order that they
-// were added.
+// Returns the wires in the order to lay them, with the jumpers last. Ordinary wires that share an
+// exit stay in the order that they were added, and so do the jumpers.
 pub fn Board.laying_order(self) -> List<Wire> {
   claim is_permutation(result, @wires.values())
   claim result.all_distinct(wire => wire.name)
   claim every later in 0..result.size {
-    every earlier in 0..later { never_cross(@tree, result[earlier], result[later]) }
-  }
-
-  // Nobody has to lift a wire over another to reach its connector.
-  claim every later in 0..result.size {
-    every earlier in 0..later { leave_exits_clear(result[earlier], result[later]) }
+    every earlier in 0..later {
+      if result[earlier].jumper is not none { result[later].jumper is not none }
+    }
   }
 
   claim every later in 0..result.size {
     every earlier in 0..later {
-      if share_exit(result[earlier], result[later]) {
+      if result[later].jumper is none { never_cross(@tree, result[earlier], result[later]) }
+    }
+  }
+
+  // Nobody has to lift an ordinary wire over another to reach its connector.
+  claim every later in 0..result.size {
+    every earlier in 0..later {
+      if result[later].jumper is none { leave_exits_clear(result[earlier], result[later]) }
+    }
+  }
+
+  claim every later in 0..result.size {
+    every earlier in 0..later {
+      if share_turn(result[earlier], result[later]) {
         appears_before(@wires.values(), result[earlier], result[later])
       }
     }
@@ -30,29 +40,36 @@ pub fn Board.laying_order(self) -> List<Wire> {
 
   spans = spans_of(@tree)
   var order = @wires.values()
-  order.sort_by_int(wire => exit_number(@tree, spans, wire))
+  order.sort_by_int(wire => turn_of(@tree, spans, wire))
 
   proof permutation_distinct(order, @wires.values(), wire => wire.name)
-  prove every wire in order { @tree.is_route(wire.route) }
+  prove every wire in order { wire.jumper is not none or @tree.is_route(wire.route) }
   prove every later in 0..order.size {
-    every earlier in 0..later { never_cross(@tree, order[earlier], order[later]) }
+    every earlier in 0..later {
+      if order[later].jumper is none { never_cross(@tree, order[earlier], order[later]) }
+    }
   } by {
     sorted_wires_never_cross(@tree, spans, order[earlier], order[later])
   }
 
   prove every later in 0..order.size {
     every earlier in 0..later {
-      if share_exit(order[earlier], order[later]) {
+      if share_turn(order[earlier], order[later]) {
         appears_before(@wires.values(), order[earlier], order[later])
       }
     }
   } by {
     tied_items_kept_order(order, @wires.values(), earlier, later, (a, b) => {
-      exit_number(@tree, spans, a) < exit_number(@tree, spans, b)
+      turn_of(@tree, spans, a) < turn_of(@tree, spans, b)
     })
   }
 
   order
+}
+
+// Whether only the order that they were added in says which of two wires is laid first.
+spec fn share_turn(a: Wire, b: Wire) -> Bool {
+  if a.jumper is none { b.jumper is none and share_exit(a, b) } else { b.jumper is not none }
 }
 
 // Whether, in each branch that two wires share, the one that lies on the left doesn't leave to the
@@ -88,6 +105,11 @@ spec fn share_exit(a: Wire, b: Wire) -> Bool {
 
 spec fn passes_exit(wire: Wire, leaving: Wire) -> Bool {
   leaving.route.last() is some(branch) and wire.route.has(branch)
+}
+
+// An ordinary wire's turn is the number of its exit, and a jumper's comes after the last exit.
+inline fn turn_of(tree: Tree, spans: [Span], wire: Wire) -> Int {
+  if wire.jumper is none { exit_number(tree, spans, wire) } else { 2 * spans.size }
 }
 
 inline fn exit_number(tree: Tree, spans: [Span], wire: Wire) -> Int {

@@ -8,8 +8,10 @@ pub type Tree { pub readonly numbers: Map<Text, Size>, pub readonly parents: Lis
     every other, other_number in @numbers { branch == other or number != other_number }
   }
   claim every fork, parent in @parents {
-    if parent is some(number) { number < fork }
+    if parent is some(number) { number < fork } else { fork == 0 }
   }
+  claim @numbers.size == @parents.size
+  claim every number in 0..@numbers.size { @numbers.value_at(number) == number }
 
 pub fn Tree.new(trunk: Str) -> Tree {
   claim result.is_lone_trunk(trunk)
@@ -35,6 +37,33 @@ pub fn Tree.add_fork(edit self, parent: Str, fork: Str) {
   parent_number = @numbers[parent]
   @numbers[fork] = @parents.size
   @parents.push(parent_number)
+}
+
+// The way between two branches. They meet at the outermost branch that both are on or beyond, and
+// each list goes outward from there to one of them, leaving the meeting branch out.
+pub data Ways { meeting: Text, to_first: List<Text>, to_second: List<Text> }
+
+pub fn Tree.ways_between(self, first: Str, second: Str) -> Ways {
+  require @has(first), @has(second)
+
+  var a = @numbers[first], to_first = List<Text>()
+  var b = @numbers[second], to_second = List<Text>()
+  while a != b {
+    decreases a + b
+
+    // The branch that was added later can't be the one where they meet.
+    if a > b {
+      to_first.push(@numbers.key_at(a))
+      a = @parents[a] else never
+    } else {
+      to_second.push(@numbers.key_at(b))
+      b = @parents[b] else never
+    }
+  }
+
+  to_first.reverse()
+  to_second.reverse()
+  Ways { meeting: @numbers.key_at(a), to_first, to_second }
 }
 
 // Whether these are one or more branches of the tree, each a fork of the one before.

@@ -1,5 +1,5 @@
 // Boards that several tests use.
-import layup { Board, Side }
+import layup { Board, End, Side, Wire }
 
 // The trunk forks into dash and body, from left to right, and body into door and roof.
 pub fn car_branches() -> Board {
@@ -11,11 +11,48 @@ pub fn car_branches() -> Board {
   board
 }
 
+// The door from the ticket that added jumpers.
+pub fn door() -> Board {
+  var board = Board.new("trunk")
+  board.add_branch("mirror", parent: "trunk")
+  board.add_branch("panel", parent: "trunk")
+  board.add_branch("switch", parent: "panel")
+  board.add_branch("latch", parent: "panel")
+  board.add_wire("heat", ["trunk", "mirror"], :right)
+  board.add_wire("power", ["trunk", "panel", "switch"], :left)
+  board.add_wire("lock", ["trunk", "panel", "latch"], :right)
+  board.add_jumper("tilt", left_of("switch"), right_of("mirror"))
+  board.add_jumper("pan", right_of("mirror"), left_of("switch"))
+  board.add_jumper("ajar", left_of("latch"), left_of("mirror"))
+  board
+}
+
+pub fn door_with_lamp() -> Board {
+  var board = door()
+  board.add_jumper("lamp", left_of("panel"), right_of("latch"))
+  board.add_wire("earth", ["switch"], :right)
+  board
+}
+
+pub fn door_with_speaker() -> Board {
+  var board = door()
+  board.add_branch("speaker", parent: "panel")
+  board.add_jumper("tone", left_of("speaker"), right_of("switch"))
+  board
+}
+
+pub fn left_of(branch: Str) -> End { End { branch, side: :left } }
+
+pub fn right_of(branch: Str) -> End { End { branch, side: :right } }
+
+pub fn names(wires: [Wire]) -> List<Text> { wires.map(wire => wire.name) }
+
 // Small numbers make wires meet often.
 pub type Pick = Int where 0 <= it < 12
 
-// A wire that ends in the picked branch, and starts up to reach branches before it.
-pub data WireSketch { end: Pick, reach: Pick, exit: Side }
+// A wire that ends in the picked branch, and starts up to reach branches before it. Given a side to
+// start from, it's a jumper instead, and reach picks its first branch from among the others.
+pub data WireSketch { end: Pick, reach: Pick, exit: Side, start: Side? = none }
 
 // Any tree, and any wires on it. Each of forks picks the parent of one more branch.
 pub data Sketch { forks: List<Pick>, wires: List<WireSketch> }
@@ -26,19 +63,32 @@ pub fn Sketch.parent(self, branch: Int) -> Int? {
   if branch == 0 { none } else { @forks[branch - 1] % branch }
 }
 
+pub fn Sketch.ends(self, wire: WireSketch) -> (End, End)? {
+  side = try wire.start
+  if @forks.is_empty() { return none }
+  count = @forks.size + 1
+  first = (wire.end + 1 + wire.reach % (count - 1)) % count
+  (End { branch: "b{first}", side }, End { branch: "b{wire.end % count}", side: wire.exit })
+}
+
 pub fn Sketch.board(self) -> Board {
-  names = @branches()
-  var board = Board.new(names[0])
-  for branch, name in names {
-    if @parent(branch) is some(parent) { board.add_branch(name, names[parent]) }
+  branches = @branches()
+  var board = Board.new(branches[0])
+  for branch, name in branches {
+    if @parent(branch) is some(parent) { board.add_branch(name, branches[parent]) }
   }
 
   for number, wire in @wires {
-    var branch = wire.end % names.size
-    var route: List<Text> = [names[branch]]
+    if @ends(wire) is some((first, second)) {
+      board.add_jumper("w{number}", first, second)
+      continue
+    }
+
+    var branch = wire.end % branches.size
+    var route: List<Text> = [branches[branch]]
     for _ in 0..wire.reach {
       branch = @parent(branch) else break
-      route.insert(0, names[branch])
+      route.insert(0, branches[branch])
     }
 
     board.add_wire("w{number}", route, wire.exit)

@@ -1,7 +1,9 @@
 // What a worker reads for each refusal. The names in a message all differ, so a swap shows.
-import layup { BoardError, ReportError }
+import layup { BoardError, JumperError, ReportError }
 
 fn board_message(error: BoardError) -> Text { "{error}" }
+
+fn jumper_message(error: JumperError) -> Text { "{error}" }
 
 fn report_message(error: ReportError) -> Text { "{error}" }
 
@@ -12,6 +14,12 @@ test board_message {
   :empty_route("horn")                  => "wire horn has an empty route"
   :unknown_branch("lamp", "boot")       => "wire lamp runs through boot, which isn't on the board"
   :broken_route("lock", "dash", "door") => "wire lock goes from dash to door, which isn't its fork"
+}
+
+test jumper_message {
+  :repeated_wire("heat")               => "there's already a wire named heat"
+  :unknown_branch("horn", "roof")      => "jumper horn ends on roof, which isn't on the board"
+  :ends_on_one_branch("loop", "latch") => "jumper loop has both of its ends on latch"
 }
 
 test report_message {

@@ -1,7 +1,5 @@
 import layup { Board, Wire }
-import ./boards { Sketch, WireSketch, car_branches }
-
-fn names(wires: [Wire]) -> List<Text> { wires.map(wire => wire.name) }
+import ./boards { Sketch, WireSketch, car_branches, names }
 
 test "wires go down from the leftmost exit to the rightmost" {
   var board = car_branches()
@@ -64,10 +62,21 @@ fn peels_cleanly(sketch: Sketch, order: [Wire]) -> Bool {
   true
 }
 
-test "on any board, each wire is laid once and peels off without crossing" (sketch: Sketch) {
+test "on any board, each wire is laid once, and no ordinary ones cross" (sketch: Sketch) {
   order = sketch.board().laying_order()
   expect names(order).sorted() == List.filled_by(sketch.wires.size, n => "w{n}").sorted()
-  expect peels_cleanly(sketch, order)
+  expect peels_cleanly(sketch, order.filter(wire => wire.jumper is none))
+}
+
+test "on any board, jumpers follow the order that the others have without them" (sketch: Sketch) {
+  board = sketch.board()
+  var plain = Sketch { ..sketch, wires: [] }.board()
+  for name, wire in board.wires {
+    if wire.jumper is none { plain.add_wire(name, wire.route, wire.exit) }
+  }
+
+  jumpers = board.wires.values().filter(wire => wire.jumper is not none)
+  expect board.laying_order() == plain.laying_order() + jumpers
 }
 
 test "swapping neighbors in the order makes a crossing" {

@@ -1,6 +1,6 @@
 import layup { Assembly, Board, Job }
 import tasks { Within }
-import ./boards { car_branches }
+import ./boards { car_branches, door, door_with_speaker }
 import ./station { FakeStation, Station, signal_station }
 
 with Station = FakeStation {}
@@ -197,4 +197,38 @@ test "harnesses that are built at the same time on one board don't affect each o
 
   expect taped == ["dash", "dash", "body door"]
   expect Station.taped.sorted() == ["body", "dash", "dash", "door"]
+}
+
+test "a branch waits for its jumpers, but not for those that only meet at its end" {
+  board = door()
+  layup.assemble(board, signal_station, (edit assembly) => {
+    due = board.laying_order().map(wire => {
+      before = Station.taped.size
+      assembly.lay(wire.name)
+      Station.taped[before..].join(" ")
+    })
+
+    expect due == ["", "", "trunk", "", "switch", "latch panel mirror"]
+  })
+}
+
+test "pulling a jumper flags its whole route, and laying it again runs no job" {
+  board = door()
+  layup.assemble(board, signal_station, (edit assembly) => {
+    for wire in board.laying_order() { assembly.lay(wire.name) }
+    assembly.pull("tilt")
+    expect assembly.branches_with(:needs_retaping) == ["mirror", "panel", "switch"]
+    expect assembly.branches_with(:taped) == ["trunk", "latch"]
+    expect assembly.mark_retaped("panel") fails :wire_missing("panel", "tilt")
+    assembly.pull("power")
+    assembly.lay("tilt")
+    assembly.lay("power")
+  })
+
+  expect Station.taped == ["trunk", "switch", "latch", "panel", "mirror"]
+}
+
+test "a jumper may be laid first, and completes a branch that has no other wire" {
+  layup.assemble(door_with_speaker(), signal_station, (edit assembly) => assembly.lay("tone"))
+  expect Station.taped == ["speaker"]
 }
