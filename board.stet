@@ -1,6 +1,6 @@
 // A formboard's tree of branches, and the wires that run through it.
 
-part order
+part order, layout
 
 import ./tree { Tree }
 
@@ -52,6 +52,17 @@ JumperError is Shown {
       :unknown_branch(jumper, branch) =>
         "jumper {jumper} ends on {branch}, which isn't on the board"
       :ends_on_one_branch(jumper, branch) => "jumper {jumper} has both of its ends on {branch}"
+    }
+  }
+}
+
+pub type LookupError = unknown_branch(branch: Text) | unknown_wire(wire: Text)
+
+LookupError is Shown {
+  fn text(self) -> Text {
+    match self {
+      :unknown_branch(branch) => "there's no branch named {branch}"
+      :unknown_wire(wire) => "there's no wire named {wire}"
     }
   }
 }

@@ -16,6 +16,7 @@ pub type BoardError = board.BoardError
 pub type End = board.End
 pub type Jumper = board.Jumper
 pub type JumperError = board.JumperError
+pub type LookupError = board.LookupError
 pub type Side = board.Side
 pub type Wire = board.Wire
 pub type ReportError = progress.ReportError

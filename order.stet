@@ -113,8 +113,16 @@ inline fn turn_of(tree: Tree, spans: [Span], wire: Wire) -> Int {
 }
 
 inline fn exit_number(tree: Tree, spans: [Span], wire: Wire) -> Int {
-  span = spans[tree.numbers[wire.route[wire.route.size - 1]]]
-  match wire.exit {
+  number_on(tree, spans, wire.route[wire.route.size - 1], wire.exit)
+}
+
+inline fn end_number(tree: Tree, spans: [Span], end: End) -> Int {
+  number_on(tree, spans, end.branch, end.side)
+}
+
+inline fn number_on(tree: Tree, spans: [Span], branch: Str, side: Side) -> Int {
+  span = spans[tree.numbers[branch]]
+  match side {
     :left => span.left
     :right => span.right
   }

@@ -96,3 +96,34 @@ pub fn Sketch.board(self) -> Board {
 
   board
 }
+
+// A branch's ways out from left to right: its left exit, its forks, and its right exit.
+pub fn Sketch.ways_out(self, branch: Str) -> List<Text> {
+  branches = @branches()
+  var ways_out: List<Text> = ["left"]
+  for fork, name in branches {
+    if @parent(fork) is some(parent) and branches[parent] == branch { ways_out.push(name) }
+  }
+
+  ways_out + ["right"]
+}
+
+// Does what a worker would at the end of a branch: goes through its ways out from left to right,
+// and peels wires off the left of the bundle for each. A wire that's left over would have to cross.
+pub fn Sketch.peels(self, branch: Str, wires: [Wire]) -> Bool {
+  ways_out = @ways_out(branch)
+  var bundle = wires.filter(wire => wire.route.has(branch)).map(wire => {
+    if wire.route.first_where(next => ways_out.has(next)) is some(fork) { return copy fork }
+    if wire.jumper is some(jumper) and jumper.first.branch == branch {
+      return copy jumper.first.side.name
+    }
+
+    copy wire.exit.name
+  })
+
+  for way_out in ways_out {
+    while bundle.first() == way_out { _ = bundle.remove(0) }
+  }
+
+  bundle.is_empty()
+}

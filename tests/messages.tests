@@ -1,9 +1,11 @@
 // What a worker reads for each refusal. The names in a message all differ, so a swap shows.
-import layup { BoardError, JumperError, ReportError }
+import layup { BoardError, JumperError, LookupError, ReportError }
 
 fn board_message(error: BoardError) -> Text { "{error}" }
 
 fn jumper_message(error: JumperError) -> Text { "{error}" }
+
+fn lookup_message(error: LookupError) -> Text { "{error}" }
 
 fn report_message(error: ReportError) -> Text { "{error}" }
 
@@ -20,6 +22,11 @@ test jumper_message {
   :repeated_wire("heat")               => "there's already a wire named heat"
   :unknown_branch("horn", "roof")      => "jumper horn ends on roof, which isn't on the board"
   :ends_on_one_branch("loop", "latch") => "jumper loop has both of its ends on latch"
+}
+
+test lookup_message {
+  :unknown_branch("roof") => "there's no branch named roof"
+  :unknown_wire("horn")   => "there's no wire named horn"
 }
 
 test report_message {

@@ -35,31 +35,8 @@ test "a branch can be added after wires that pass its fork" {
 
 expect car_branches().laying_order().is_empty()
 
-// Does what a worker would at the end of each branch: goes through its ways out from left to right,
-// and peels wires off the left of the bundle for each. A wire that's left over would have to cross.
 fn peels_cleanly(sketch: Sketch, order: [Wire]) -> Bool {
-  branches = sketch.branches()
-  for number, branch in branches {
-    var ways_out: List<Text> = ["left"]
-    for fork, name in branches {
-      if sketch.parent(fork) == number { ways_out.push(name) }
-    }
-
-    ways_out.push("right")
-
-    var bundle = order.filter_map(wire => {
-      step = try wire.route.find(branch)
-      some(copy wire.route.get(step + 1) else wire.exit.name)
-    })
-
-    for way_out in ways_out {
-      while bundle.first() == way_out { _ = bundle.remove(0) }
-    }
-
-    if not bundle.is_empty() { return false }
-  }
-
-  true
+  sketch.branches().all(branch => sketch.peels(branch, order))
 }
 
 test "on any board, each wire is laid once, and no ordinary ones cross" (sketch: Sketch) {
