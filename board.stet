@@ -1,6 +1,6 @@
 // A formboard's tree of branches, and the wires that run through it.
 
-part order, layout
+part order, layout, crossings
 
 import ./tree { Tree }
 

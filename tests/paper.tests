@@ -43,3 +43,19 @@ pub fn Paper.layout(self, branch: Str) -> List<Text> {
 fn with_ends(bundle: [(Text, List<Int>)], ends: [Int]) -> List<Text> {
   bundle.filter(wire => wire.1 == ends).map(wire => wire.0)
 }
+
+pub fn Paper.cross(self, a: Wire, b: Wire) -> Bool {
+  if a.jumper is some(jumper) and b.jumper is none {
+    b.route.has(jumper.meeting) and @exits_between(b, a)
+  } else if a.jumper is none {
+    b.jumper is not none and @cross(b, a)
+  } else {
+    @exits_between(a, b) and @exits_between(b, a)
+  }
+}
+
+// Whether a wire has an exit that's strictly between a jumper's.
+fn Paper.exits_between(self, wire: Wire, jumper: Wire) -> Bool {
+  ends = @ends(jumper)
+  @ends(wire).any(end => ends[0] < end < ends[1])
+}
