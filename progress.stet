@@ -26,7 +26,7 @@ ReportError is Shown {
 data Bundle { missing: Set<Text>, status: Status }
 
 pub type Progress {
-  pub readonly wires: Map<Text, Wire>,
+  pub readonly wires: read Map<Text, Wire>,
   pub readonly down: Set<Text>,
   bundles: Map<Text, Bundle>,
 }
@@ -43,8 +43,8 @@ pub type Progress {
     if bundle.missing.is_empty() { bundle.status != :waiting } else { bundle.status != :taped }
   }
 
-pub fn Progress.new(take wires: Map<Text, Wire>) -> Progress {
-  claim identical(result.wires, old wires) and result.down.is_empty()
+pub fn Progress.new(wires: Map<Text, Wire>) -> Progress {
+  claim identical(result.wires, wires) and result.down.is_empty()
   claim every branch: Text {
     if result.has_wires(branch) {
       result.status(branch) == :waiting

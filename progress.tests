@@ -1,12 +1,14 @@
 // The lock and the mirror share the body, and only the lock starts in the trunk.
-fn door_harness() -> Progress {
-  wires = [
+const door_wires: Map<Text, Wire> = Map.of(
+  [
     Wire { name: "lock", route: ["trunk", "body", "door"], exit: :left },
     Wire { name: "mirror", route: ["body", "door"], exit: :right },
     Wire { name: "horn", route: ["trunk"], exit: :right },
-  ]
-  Progress.new(Map.of(wires, wire => (wire.name, wire)))
-}
+  ],
+  wire => (wire.name, wire),
+)
+
+fn door_harness() -> Progress { Progress.new(door_wires) }
 
 test "a branch is due when its last wire is down" {
   var progress = door_harness()
