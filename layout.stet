@@ -18,6 +18,30 @@ pub fn Board.layout(self, branch: Str) -> List<Wire> fails LookupError {
   legs.map(leg => @wires.value_at(leg.wire))
 }
 
+// Returns the layouts of all the branches, by their numbers, at about the cost of one. Each has the
+// numbers of its wires, from right to left.
+internal fn Board.lanes(self) -> List<List<Size>> {
+  spans = spans_of(@tree)
+  var legs = List<Leg>()
+  for number in 0..@wires.size {
+    wire = @wires.value_at(number)
+    legs.push(leg_of(@tree, spans, wire, number, is_inward: false))
+    if wire.jumper is not none {
+      legs.push(leg_of(@tree, spans, wire, number, is_inward: true))
+    }
+  }
+
+  legs.sort_with(is_left_of)
+  var lanes = List.filled(spans.size, List<Size>())
+  for leg in reverse legs {
+    for branch in branches_of(@wires.value_at(leg.wire), leg.is_inward) {
+      lanes[@tree.numbers[branch]].push(leg.wire)
+    }
+  }
+
+  lanes
+}
+
 // The part of a route that leads outward to one exit. An ordinary wire is one leg, and has that
 // exit as its other end too. A jumper has a leg on each side of its meeting branch.
 data Leg { wire: Size, is_inward: Bool, exit: Int, other_end: Int }
@@ -32,6 +56,10 @@ fn leg_of(tree: Tree, spans: [Span], wire: Wire, number: Size, is_inward: Bool) 
   second = end_number(tree, spans, jumper.second)
   (exit, other_end) = if is_inward { (first, second) } else { (second, first) }
   Leg { wire: number, is_inward, exit, other_end }
+}
+
+fn branches_of(wire: Wire, is_inward: Bool) -> [Text] {
+  if is_inward { wire.route[..inward_steps(wire)] } else { wire.route[inward_steps(wire)..] }
 }
 
 fn inward_steps(wire: Wire) -> Size { wire.jumper?.inward_steps else 0 }

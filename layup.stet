@@ -9,6 +9,7 @@ must not panic
 import runs
 import ./board
 import ./jobs { Jobs }
+import ./places { Places }
 import ./progress { Progress, runs_through }
 
 pub type Board = board.Board
@@ -19,6 +20,7 @@ pub type JumperError = board.JumperError
 pub type LookupError = board.LookupError
 pub type Side = board.Side
 pub type Wire = board.Wire
+pub type Place = places.Place
 pub type ReportError = progress.ReportError
 pub type Status = progress.Status
 
@@ -26,7 +28,11 @@ pub type Status = progress.Status
 pub type Job = jobs.Job
 
 // One harness that's being built. It's unique because a copy would run each job a second time.
-pub unique type Assembly { internal readonly progress: Progress, jobs: Jobs }
+pub unique type Assembly {
+  internal readonly progress: Progress,
+  internal readonly places: Places,
+  jobs: Jobs,
+}
   claim every branch: Text { @jobs.has(branch) == (@progress.status(branch) is not none) }
   claim every pub method {
     identical(@progress.wires, old @progress.wires) and if fails { identical(self, old self) }
@@ -64,7 +70,11 @@ fn Assembly.start(formboard: Board, job_for: fn(Str) -> Job) -> Assembly {
   claim result.is_fresh(formboard)
 
   start = Progress.new(formboard.wires)
-  Assembly { progress: start, jobs: Jobs.new(start.branches_with(:waiting), job_for) }
+  Assembly {
+    progress: start,
+    places: Places.new(formboard),
+    jobs: Jobs.new(start.branches_with(:waiting), job_for),
+  }
 }
 
 // Reports that a wire is down, and runs the job of each branch that this completes for the first
@@ -89,6 +99,7 @@ pub fn Assembly.lay(edit self, wire: Str) fails ReportError uses tasks {
   }
 
   due = @progress.lay(wire)
+  @places.mark(wire, is_down: true)
   for done, branch in due {
     invariant every name: Text {
       Assembly.run_job(branch: name).calls.size == due[..done].count_of(name)
@@ -120,6 +131,13 @@ pub fn Assembly.pull(edit self, wire: Str) fails ReportError {
   }
 
   @progress.pull(wire)
+  @places.mark(wire, is_down: false)
+}
+
+// Says where a wire goes now in each branch of its route, whether it's up or down.
+pub fn Assembly.place(self, wire: Str) -> List<Place> fails ReportError {
+  if not @progress.wires.has(wire) { fail :unknown_wire(wire) }
+  @places.of(wire)
 }
 
 // Reports that a flagged branch was taped again. All of its wires have to be down.
