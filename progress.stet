@@ -22,8 +22,9 @@ ReportError is Shown {
   }
 }
 
-// The wires of one branch. Those that aren't down are missing.
-data Bundle { missing: Set<Text>, status: Status }
+// The wires of one branch. Those that aren't down are missing, and are kept by their numbers, which
+// are their positions among the board's wires.
+data Bundle { missing: Set<Size>, status: Status }
 
 pub type Progress {
   pub readonly wires: read Map<Text, Wire>,
@@ -35,8 +36,9 @@ pub type Progress {
   }
   claim every branch, _ in @bundles { @has_wires(branch) }
   claim every branch, bundle in @bundles {
-    every wire: Text {
-      bundle.missing.has(wire) == (runs_through(@wires, wire, branch) and not @down.has(wire))
+    every wire: Size {
+      bundle.missing.has(wire)
+        == (is_in(@wires, wire, branch) and not @down.has(@wires.key_at(wire)))
     }
   }
   claim every _, bundle in @bundles {
@@ -54,11 +56,10 @@ pub fn Progress.new(wires: Map<Text, Wire>) -> Progress {
   }
 
   var bundles = Map<Text, Bundle>()
-  for name, wire in wires {
+  for number in 0..wires.size {
     invariant every branch: Text {
-      every other: Text {
-        is_missing(bundles, branch, other)
-          == (runs_through(wires, other, branch) and not _rest.has(other))
+      every other: Size {
+        is_missing(bundles, branch, other) == (other < number and is_in(wires, other, branch))
       }
     }
 
@@ -66,10 +67,10 @@ pub fn Progress.new(wires: Map<Text, Wire>) -> Progress {
       bundle.status == :waiting and not bundle.missing.is_empty()
     }
 
-    add_missing(edit bundles, name, wire.route)
+    add_missing(edit bundles, number, wires.value_at(number).route)
   }
 
-  prove every branch, bundle in bundles { runs_through(wires, bundle.missing.key_at(0), branch) }
+  prove every branch, bundle in bundles { is_in(wires, bundle.missing.key_at(0), branch) }
   Progress { wires, down: Set(), bundles }
 }
 
@@ -100,9 +101,9 @@ pub fn Progress.lay(edit self, wire: Str) -> List<Text> fails ReportError {
     }
   }
 
-  laid = @wires.get(wire) else fail :unknown_wire(wire)
+  number = @wires.position(wire) else fail :unknown_wire(wire)
   @down.add(wire)
-  due = remove_missing(edit @bundles, wire, laid.route)
+  due = remove_missing(edit @bundles, number, @wires.value_at(number).route)
   proof complete_when_none_missing(self)
   due
 }
@@ -124,9 +125,9 @@ pub fn Progress.pull(edit self, wire: Str) fails ReportError {
     }
   }
 
-  pulled = @wires.get(wire) else fail :unknown_wire(wire)
+  number = @wires.position(wire) else fail :unknown_wire(wire)
   @down.swap_remove(wire)
-  add_missing(edit @bundles, wire, pulled.route)
+  add_missing(edit @bundles, number, @wires.value_at(number).route)
 }
 
 // Clears a branch's flag, provided that all of its wires are down again.
@@ -145,7 +146,10 @@ pub fn Progress.mark_retaped(edit self, branch: Str) fails ReportError {
   claim identical(@wires, old @wires) and identical(@down, old @down)
 
   edit bundle = @bundles.get(branch) else fail :no_bundle(branch)
-  if not bundle.missing.is_empty() { fail :wire_missing(branch, bundle.missing.key_at(0)) }
+  if not bundle.missing.is_empty() {
+    fail :wire_missing(branch, @wires.key_at(bundle.missing.key_at(0)))
+  }
+
   bundle.status = :taped
 }
 
@@ -158,7 +162,7 @@ pub fn Progress.branches_with(self, status: Status) -> List<Text> {
 }
 
 // Taped branches that lose the wire are flagged.
-fn add_missing(edit bundles: Map<Text, Bundle>, wire: Str, route: [Text]) {
+fn add_missing(edit bundles: Map<Text, Bundle>, wire: Size, route: [Text]) {
   claim gained_missing(old bundles, bundles, wire, route)
 
   for step, branch in route {
@@ -171,7 +175,7 @@ fn add_missing(edit bundles: Map<Text, Bundle>, wire: Str, route: [Text]) {
 }
 
 // Returns the branches that become due.
-fn remove_missing(edit bundles: Map<Text, Bundle>, wire: Str, route: [Text]) -> List<Text> {
+fn remove_missing(edit bundles: Map<Text, Bundle>, wire: Size, route: [Text]) -> List<Text> {
   proved require every branch in route { bundles.has(branch) }
   claim lost_missing(old bundles, bundles, wire, route, result)
 
@@ -205,7 +209,11 @@ pub spec fn runs_through(wires: Map<Text, Wire>, wire: Str, branch: Str) -> Bool
   wires.get(wire) is some(found) and found.route.has(branch)
 }
 
-spec fn is_missing(bundles: Map<Text, Bundle>, branch: Str, wire: Str) -> Bool {
+spec fn is_in(wires: Map<Text, Wire>, wire: Size, branch: Str) -> Bool {
+  wire < wires.size and wires.value_at(wire).route.has(branch)
+}
+
+spec fn is_missing(bundles: Map<Text, Bundle>, branch: Str, wire: Size) -> Bool {
   bundles.get(branch) is some(bundle) and bundle.missing.has(wire)
 }
 
@@ -216,7 +224,7 @@ spec fn status_after_pull(status: Status) -> Status {
 spec fn gained_missing(
   before: Map<Text, Bundle>,
   after: Map<Text, Bundle>,
-  wire: Str,
+  wire: Size,
   route: [Text],
 ) -> Bool {
   every branch: Text {
@@ -224,7 +232,7 @@ spec fn gained_missing(
       after.get(branch) is some(bundle)
         and bundle.status == status_after_pull(before.get(branch)?.status else :waiting)
         and bundle.missing.has(wire)
-        and every other: Text {
+        and every other: Size {
           other == wire or bundle.missing.has(other) == is_missing(before, branch, other)
         }
     } else {
@@ -236,7 +244,7 @@ spec fn gained_missing(
 spec fn lost_missing(
   before: Map<Text, Bundle>,
   after: Map<Text, Bundle>,
-  wire: Str,
+  wire: Size,
   route: [Text],
   due: [Text],
 ) -> Bool {
@@ -244,7 +252,7 @@ spec fn lost_missing(
     if route.has(branch) {
       before.get(branch) is some(was)
         and after.get(branch) is some(bundle)
-        and (every other: Text {
+        and (every other: Size {
           bundle.missing.has(other) == (was.missing.has(other) and other != wire)
         })
         and if was.status == :waiting and bundle.missing.is_empty() {
