@@ -69,9 +69,7 @@ LookupError is Shown {
 
 // Its wires include its jumpers, all in the order that they were added.
 pub type Board { internal readonly tree: Tree, pub readonly wires: Map<Text, Wire> }
-  claim every name, wire in @wires {
-    wire.name == name and (wire.jumper is not none or @tree.is_route(wire.route))
-  }
+  claim every name, wire in @wires { wire.name == name and fits(@tree, wire) }
 
 // Makes a board that has only its trunk, which is the branch that all the others come from.
 pub fn Board.new(trunk: Str) -> Board {
@@ -100,7 +98,10 @@ pub fn Board.add_branch(edit self, name: Str, parent: Str) fails BoardError {
 pub fn Board.add_wire(edit self, name: Str, route: [Text], exit: Side) fails BoardError {
   claim succeeds == (@tree.is_route(route) and not (old @wires).has(name))
   claim if succeeds {
-    @wires.get(name) is some(wire) and wire.route == route and wire.exit == exit
+    @wires.get(name) is some(wire)
+      and wire.route == route
+      and wire.exit == exit
+      and wire.jumper is none
   } else {
     identical(self, old self)
   }
@@ -126,13 +127,62 @@ pub fn Board.add_wire(edit self, name: Str, route: [Text], exit: Side) fails Boa
 
 // Adds a wire that runs from one exit to another, on a different branch.
 pub fn Board.add_jumper(edit self, name: Str, first: End, second: End) fails JumperError {
+  claim if (old @wires).has(name) {
+    fails :repeated_wire(name)
+  } else if not @tree.has(first.branch) {
+    fails :unknown_branch(name, first.branch)
+  } else if not @tree.has(second.branch) {
+    fails :unknown_branch(name, second.branch)
+  } else if first.branch == second.branch {
+    fails :ends_on_one_branch(name, first.branch)
+  } else {
+    succeeds
+  }
+
+  claim if succeeds {
+    @wires.get(name) is some(wire)
+      and wire.jumper is some(added)
+      and added.first == first
+      and added.second == second
+  } else {
+    identical(self, old self)
+  }
+
+  claim every other: Text {
+    other == name or @wires.get(other) == (old @wires).get(other)
+  }
+
+  claim if succeeds { @wires.keys() == (old @wires).keys() + [name] }
+  claim identical(@tree, old @tree)
+
   if @wires.has(name) { fail :repeated_wire(name) }
   if not @tree.has(first.branch) { fail :unknown_branch(name, first.branch) }
   if not @tree.has(second.branch) { fail :unknown_branch(name, second.branch) }
   if first.branch == second.branch { fail :ends_on_one_branch(name, first.branch) }
 
   ways = @tree.ways_between(first.branch, second.branch)
-  jumper = Jumper { first, second, meeting: ways.meeting, inward_steps: ways.to_first.size }
-  route = ways.to_first.reversed() + ways.to_second
+  jumper = Jumper { first, second, meeting: ways.meeting, inward_steps: ways.from_first.size }
+  route = ways.from_first + ways.from_second.reversed()
   @wires[name] = Wire { name, route, exit: second.side, jumper: Box.of(jumper) }
+}
+
+// Whether a wire's route joins up, and a jumper's leads from its first end to its second. It comes
+// to the meeting branch by one fork and leaves by another, so that's the outermost that they share.
+spec fn fits(tree: Tree, wire: Wire) -> Bool {
+  route = wire.route
+  jumper = wire.jumper else return tree.is_route(route)
+  turn = jumper.inward_steps
+  route.size > 0
+    and turn <= route.size
+    and tree.has(jumper.meeting)
+    and (every branch in route { tree.has(branch) })
+    and (every step in 1..turn { tree.is_fork(route[step], route[step - 1]) })
+    and (every step in turn + 1..route.size { tree.is_fork(route[step - 1], route[step]) })
+    and (if turn > 0 { tree.is_fork(jumper.meeting, route[turn - 1]) })
+    and (if turn < route.size { tree.is_fork(jumper.meeting, route[turn]) })
+    and (if 0 < turn < route.size { route[turn - 1] != route[turn] })
+    and jumper.first.branch == (if turn > 0 { route[0] } else { jumper.meeting })
+    and jumper.second.branch
+      == (if turn < route.size { route[route.size - 1] } else { jumper.meeting })
+    and jumper.second.side == wire.exit
 }

@@ -16,7 +16,7 @@ pub fn Board.crossings(self, wire: Str) -> List<Wire> fails LookupError {
   crossed
 }
 
-fn cross(tree: Tree, spans: [Span], a: Wire, b: Wire) -> Bool {
+inline fn cross(tree: Tree, spans: [Span], a: Wire, b: Wire) -> Bool {
   one = a.jumper else return b.jumper is some(jumper) and cuts_off(tree, spans, jumper.value, a)
   other = b.jumper else return cuts_off(tree, spans, one.value, b)
 
@@ -27,7 +27,7 @@ fn cross(tree: Tree, spans: [Span], a: Wire, b: Wire) -> Bool {
 }
 
 // Whether a jumper lies between an ordinary wire and its exit.
-fn cuts_off(tree: Tree, spans: [Span], jumper: Jumper, wire: Wire) -> Bool {
+inline fn cuts_off(tree: Tree, spans: [Span], jumper: Jumper, wire: Wire) -> Bool {
   if not wire.route.has(jumper.meeting) { return false }
 
   reach = reach_of(tree, spans, jumper)
@@ -35,7 +35,7 @@ fn cuts_off(tree: Tree, spans: [Span], jumper: Jumper, wire: Wire) -> Bool {
 }
 
 // The numbers of a jumper's left-hand and right-hand exits.
-fn reach_of(tree: Tree, spans: [Span], jumper: Jumper) -> Span {
+inline fn reach_of(tree: Tree, spans: [Span], jumper: Jumper) -> Span {
   first = end_number(tree, spans, jumper.first)
   second = end_number(tree, spans, jumper.second)
   Span { left: min(first, second), right: max(first, second) }

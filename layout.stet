@@ -47,6 +47,8 @@ internal fn Board.lanes(self) -> List<List<Size>> {
 data Leg { wire: Size, is_inward: Bool, exit: Int, other_end: Int }
 
 fn leg_of(tree: Tree, spans: [Span], wire: Wire, number: Size, is_inward: Bool) -> Leg {
+  proved require fits(tree, wire) and spans.size == tree.parents.size
+
   jumper = wire.jumper else {
     exit = exit_number(tree, spans, wire)
     return Leg { wire: number, is_inward, exit, other_end: exit }
@@ -58,7 +60,7 @@ fn leg_of(tree: Tree, spans: [Span], wire: Wire, number: Size, is_inward: Bool) 
   Leg { wire: number, is_inward, exit, other_end }
 }
 
-fn branches_of(wire: Wire, is_inward: Bool) -> [Text] {
+inline fn branches_of(wire: Wire, is_inward: Bool) -> [Text] {
   if is_inward { wire.route[..inward_steps(wire)] } else { wire.route[inward_steps(wire)..] }
 }
 

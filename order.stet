@@ -43,13 +43,24 @@ pub fn Board.laying_order(self) -> List<Wire> {
   order.sort_by_int(wire => turn_of(@tree, spans, wire))
 
   proof permutation_distinct(order, @wires.values(), wire => wire.name)
-  prove every wire in order { wire.jumper is not none or @tree.is_route(wire.route) }
+  prove every wire in order { fits(@tree, wire) }
   prove every later in 0..order.size {
     every earlier in 0..later {
-      if order[later].jumper is none { never_cross(@tree, order[earlier], order[later]) }
+      if order[earlier].jumper is not none { order[later].jumper is not none }
+    }
+  }
+
+  prove every later in 0..order.size {
+    every earlier in 0..later {
+      if order[later].jumper is none {
+        never_cross(@tree, order[earlier], order[later])
+          and leave_exits_clear(order[earlier], order[later])
+      }
     }
   } by {
-    sorted_wires_never_cross(@tree, spans, order[earlier], order[later])
+    if order[later].jumper is none {
+      sorted_wires_never_cross(@tree, spans, order[earlier], order[later])
+    }
   }
 
   prove every later in 0..order.size {
@@ -83,10 +94,16 @@ spec fn never_cross(tree: Tree, on_left: Wire, on_right: Wire) -> Bool {
 }
 
 // Ranks the ways out of a branch from left to right: its left exit, its forks, and its right exit.
-// This is the one that a wire takes from the branch at the given step of its route.
+// This is the one that a wire takes, going outward from the branch at the given step of its route.
 spec fn way_out(tree: Tree, wire: Wire, step: Int) -> Int {
-  if wire.route.get(step + 1) is some(next) { return tree.numbers.get(next) else 0 }
-  match wire.exit {
+  (beyond, side) = if wire.jumper is some(jumper) and step < jumper.inward_steps {
+    (step - 1, jumper.first.side)
+  } else {
+    (step + 1, wire.exit)
+  }
+
+  if wire.route.get(beyond) is some(next) { return tree.numbers.get(next) else 0 }
+  match side {
     :left => -1
     :right => tree.parents.size
   }
@@ -128,32 +145,84 @@ inline fn number_on(tree: Tree, spans: [Span], branch: Str, side: Side) -> Int {
   }
 }
 
+// The number of the exit that a wire reaches, going outward from the given step of its route.
+spec fn exit_from(tree: Tree, spans: [Span], wire: Wire, step: Int) -> Int {
+  if wire.jumper is some(jumper) and step < jumper.inward_steps {
+    end_number(tree, spans, jumper.first)
+  } else {
+    exit_number(tree, spans, wire)
+  }
+}
+
 proof fn sorted_wires_never_cross(tree: Tree, spans: [Span], on_left: Wire, on_right: Wire) {
-  require is_outline(spans, tree.parents)
-  require tree.is_route(on_left.route), tree.is_route(on_right.route)
+  require is_outline(spans, tree.parents), fits(tree, on_left), fits(tree, on_right)
+  require on_left.jumper is none, on_right.jumper is none
   require exit_number(tree, spans, on_left) <= exit_number(tree, spans, on_right)
   claim never_cross(tree, on_left, on_right)
+  claim leave_exits_clear(on_left, on_right)
 
   prove every a, branch in on_left.route {
     every b, other in on_right.route {
       if branch == other { way_out(tree, on_left, a) <= way_out(tree, on_right, b) }
     }
   } by {
-    // A wire that goes on into a fork exits within that fork's span.
-    if a + 1 < on_left.route.size { exit_is_within(tree, spans, on_left, a + 1) }
-
-    // So does the other, and spans are in the same order as the ways out.
-    if b + 1 < on_right.route.size { exit_is_within(tree, spans, on_right, b + 1) }
+    if branch == other { ways_out_follow_exits(tree, spans, on_left, a, on_right, b) }
   }
 }
 
-// A wire's exit is within the span of each branch on its route.
+proof fn ways_out_follow_exits(
+  tree: Tree,
+  spans: [Span],
+  on_left: Wire,
+  a: Int,
+  on_right: Wire,
+  b: Int,
+) {
+  require is_outline(spans, tree.parents), fits(tree, on_left), fits(tree, on_right)
+  require 0 <= a < on_left.route.size, 0 <= b < on_right.route.size
+  require on_left.route[a] == on_right.route[b]
+  require exit_from(tree, spans, on_left, a) <= exit_from(tree, spans, on_right, b)
+  claim way_out(tree, on_left, a) <= way_out(tree, on_right, b)
+
+  exit_is_on_way_out(tree, spans, on_left, a)
+  exit_is_on_way_out(tree, spans, on_right, b)
+}
+
+// A wire that goes on into a fork exits within that fork's span.
+proof fn exit_is_on_way_out(tree: Tree, spans: [Span], wire: Wire, step: Int) {
+  require is_outline(spans, tree.parents), fits(tree, wire), 0 <= step < wire.route.size
+
+  spec branch = tree.numbers[wire.route[step]]
+  spec way = way_out(tree, wire, step)
+  spec exit = exit_from(tree, spans, wire, step)
+  claim if way == -1 {
+    exit == spans[branch].left
+  } else if way == spans.size {
+    exit == spans[branch].right
+  } else {
+    0 <= way < spans.size
+      and tree.parents[way] == branch
+      and spans[way].left <= exit <= spans[way].right
+  }
+
+  if step < inward_steps(wire) {
+    if step > 0 { exit_is_within(tree, spans, wire, step - 1) }
+  } else if step + 1 < wire.route.size {
+    exit_is_within(tree, spans, wire, step + 1)
+  }
+}
+
+// The exit that a wire reaches from a branch is within that branch's span.
 proof fn exit_is_within(tree: Tree, spans: [Span], wire: Wire, step: Int) {
-  require is_outline(spans, tree.parents), tree.is_route(wire.route), 0 <= step < wire.route.size
-  decreases wire.route.size - step
+  require is_outline(spans, tree.parents), fits(tree, wire), 0 <= step < wire.route.size
+  decreases if step < inward_steps(wire) { step } else { wire.route.size - step }
 
   spec span = spans[tree.numbers[wire.route[step]]]
-  claim span.left <= exit_number(tree, spans, wire) <= span.right
+  claim span.left <= exit_from(tree, spans, wire, step) <= span.right
 
-  if step + 1 < wire.route.size { exit_is_within(tree, spans, wire, step + 1) }
+  if step < inward_steps(wire) {
+    if step > 0 { exit_is_within(tree, spans, wire, step - 1) }
+  } else if step + 1 < wire.route.size {
+    exit_is_within(tree, spans, wire, step + 1)
+  }
 }

@@ -30,6 +30,7 @@ spec fn are_siblings(parents: [Size?], a: Int, b: Int) -> Bool {
 // Returns the span of each branch, by its number.
 pub fn spans_of(tree: Tree) -> List<Span> {
   claim is_outline(result, tree.parents)
+  claim every span in result { span.right < 2 * result.size }
 
   rooms = rooms_for(tree)
   var spans = List<Span>()
@@ -39,6 +40,8 @@ pub fn spans_of(tree: Tree) -> List<Span> {
       span.right - span.left == rooms[done].width
         and if tree.parents[done] is some(p) { span.right == spans[p].right - rooms[done].inset }
     }
+
+    invariant every span in spans { span.right < 2 * rooms.size }
 
     right = if tree.parents[fork] is some(p) { spans[p].right - room.inset } else { room.width }
     spans.push(Span { left: right - room.width, right })
@@ -72,6 +75,7 @@ spec fn fit_from(first: Int, rooms: [Room], parents: [Size?]) -> Bool {
 
 fn rooms_for(tree: Tree) -> List<Room> {
   claim fit_from(0, result, tree.parents)
+  claim every room in result { room.width < 2 * result.size }
 
   // Forks come after their parent, so going backward, a width is final by the time it's read.
   var rooms = List.filled(tree.parents.size, Room { width: 1, inset: 0 })
@@ -81,6 +85,7 @@ fn rooms_for(tree: Tree) -> List<Room> {
 
     // A fork's room only moves into its parent's, so no width can overflow.
     invariant rooms[..fork].sum(room => room.width + 1) <= 2 * rooms.size
+    invariant every room in rooms { room.width < 2 * rooms.size }
 
     parent = tree.parents[fork] else continue
     rooms[fork].inset = rooms[parent].width

@@ -39,31 +39,49 @@ pub fn Tree.add_fork(edit self, parent: Str, fork: Str) {
   @parents.push(parent_number)
 }
 
-// The way between two branches. They meet at the outermost branch that both are on or beyond, and
-// each list goes outward from there to one of them, leaving the meeting branch out.
-pub data Ways { meeting: Text, to_first: List<Text>, to_second: List<Text> }
+// Two branches meet at the outermost one that both are on or beyond. Each list goes inward from one
+// of them, and stops short of the meeting branch.
+pub data Ways { meeting: Text, from_first: List<Text>, from_second: List<Text> }
 
 pub fn Tree.ways_between(self, first: Str, second: Str) -> Ways {
-  require @has(first), @has(second)
+  proved require @has(first) and @has(second)
+  claim @leads_in(first, result.from_first, result.meeting)
+  claim @leads_in(second, result.from_second, result.meeting)
+  claim result.from_first.is_empty() or result.from_first.last() != result.from_second.last()
 
-  var a = @numbers[first], to_first = List<Text>()
-  var b = @numbers[second], to_second = List<Text>()
+  var a = @numbers[first], from_first = List<Text>()
+  var b = @numbers[second], from_second = List<Text>()
   while a != b {
+    invariant a < @parents.size and @leads_in(first, from_first, @numbers.key_at(a))
+    invariant b < @parents.size and @leads_in(second, from_second, @numbers.key_at(b))
+    invariant if from_first.last() is some(passed) { @numbers[passed] > b }
+    invariant if from_second.last() is some(passed) { @numbers[passed] > a }
+    invariant from_first.is_empty() or from_first.last() != from_second.last()
     decreases a + b
 
     // The branch that was added later can't be the one where they meet.
     if a > b {
-      to_first.push(@numbers.key_at(a))
+      from_first.push(@numbers.key_at(a))
       a = @parents[a] else never
     } else {
-      to_second.push(@numbers.key_at(b))
+      from_second.push(@numbers.key_at(b))
       b = @parents[b] else never
     }
   }
 
-  to_first.reverse()
-  to_second.reverse()
-  Ways { meeting: @numbers.key_at(a), to_first, to_second }
+  Ways { meeting: @numbers.key_at(a), from_first, from_second }
+}
+
+// Whether a way starts at from and goes inward, until the next branch would be to.
+pub spec fn Tree.leads_in(self, from: Str, way: [Text], to: Str) -> Bool {
+  @has(to)
+    and (if way.is_empty() {
+      from == to
+    } else {
+      from == way[0] and @is_fork(to, way[way.size - 1])
+    })
+    and (every branch in way { @has(branch) })
+    and every step in 1..way.size { @is_fork(way[step], way[step - 1]) }
 }
 
 // Whether these are one or more branches of the tree, each a fork of the one before.
