@@ -4,17 +4,69 @@ part of board
 
 // Returns the wires and jumpers that run through a branch, from left to right.
 pub fn Board.layout(self, branch: Str) -> List<Wire> fails LookupError {
+  claim if @tree.has(branch) { succeeds } else { fails :unknown_branch(branch) }
+  claim if succeeds {
+    every wire in result { @wires.get(wire.name) == wire and wire.route.has(branch) }
+  }
+
+  claim if succeeds {
+    every _, wire in @wires {
+      if wire.route.has(branch) { result.has(wire) }
+    }
+  }
+
+  claim if succeeds {
+    every right in 0..result.size {
+      every left in 0..right { @lies_left(branch, result[left].name, result[right].name) }
+    }
+  }
+
+  claim if succeeds {
+    every right in 0..result.size {
+      every left in 0..right { never_cross_in(@tree, branch, result[left], result[right]) }
+    }
+  }
+
   if not @tree.has(branch) { fail :unknown_branch(branch) }
 
   spans = spans_of(@tree)
   var legs = List<Leg>()
   for number in 0..@wires.size {
+    invariant every leg in legs {
+      leg.wire < number and @is_leg(leg) and @leads_through(leg, branch)
+    }
+
+    invariant legs.all_distinct(leg => leg.wire)
+    invariant every done in 0..number {
+      if @wires.value_at(done).route.has(branch) {
+        any leg in legs { leg.wire == done }
+      }
+    }
+
     wire = @wires.value_at(number)
     step = wire.route.find(branch) else continue
     legs.push(leg_of(@tree, spans, wire, number, is_inward: step < inward_steps(wire)))
   }
 
+  spec unsorted = legs
   legs.sort_with(is_left_of)
+  proof permutation_distinct(legs, unsorted, leg => leg.wire)
+  prove every leg in legs { @is_leg(leg) and @leads_through(leg, branch) }
+  prove every right in 0..legs.size {
+    every left in 0..right {
+      @rank_in(branch, legs[left].wire) < @rank_in(branch, legs[right].wire)
+        and never_cross_in(
+          @tree,
+          branch,
+          @wires.value_at(legs[left].wire),
+          @wires.value_at(legs[right].wire),
+        )
+    }
+  } by {
+    legs_follow_ranks(self, branch, legs[left], legs[right])
+    ranked_wires_never_cross(self, branch, legs[left].wire, legs[right].wire)
+  }
+
   legs.map(leg => @wires.value_at(leg.wire))
 }
 
@@ -78,4 +130,156 @@ fn is_left_of(a: Leg, b: Leg) -> Bool {
 // At one exit, jumpers from the left come first, then ordinary wires, then jumpers to the right.
 fn group(leg: Leg) -> Int {
   if leg.other_end < leg.exit { 1 } else if leg.other_end == leg.exit { 2 } else { 3 }
+}
+
+// Whether the layout of a branch has one wire further left than another, if it has them both.
+internal spec fn Board.lies_left(self, branch: Str, a: Str, b: Str) -> Bool {
+  @wires.position(a) is some(left)
+    and @wires.position(b) is some(right)
+    and @rank_in(branch, left) < @rank_in(branch, right)
+}
+
+// The layout's rule, as what it sorts by: the exit that a wire reaches going outward, its group at
+// that exit, its other end from right to left, and when it was added.
+internal spec fn Board.rank_in(self, branch: Str, number: Int) -> (Int, Int, Int, Int) {
+  opaque
+
+  wire = @wires.value_at(number)
+  spans = spans_of(@tree)
+  jumper = wire.jumper else return (exit_number(@tree, spans, wire), 2, 0, number)
+  first = end_number(@tree, spans, jumper.first)
+  second = end_number(@tree, spans, jumper.second)
+  is_toward_first = wire.route[..jumper.inward_steps].has(branch)
+  (exit, other) = if is_toward_first { (first, second) } else { (second, first) }
+  if other < exit { (exit, 1, -other, -number) } else { (exit, 3, -other, number) }
+}
+
+// Whether the wire that lies on the left in a branch doesn't leave it to the right of the other.
+internal spec fn never_cross_in(tree: Tree, branch: Str, on_left: Wire, on_right: Wire) -> Bool {
+  opaque
+
+  every a in 0..on_left.route.size {
+    every b in 0..on_right.route.size {
+      if on_left.route[a] == branch and on_right.route[b] == branch {
+        way_out(tree, on_left, a) <= way_out(tree, on_right, b)
+      }
+    }
+  }
+}
+
+spec fn Board.is_leg(self, leg: Leg) -> Bool {
+  leg.wire < @wires.size
+    and leg == leg_of(@tree, spans_of(@tree), @wires.value_at(leg.wire), leg.wire, leg.is_inward)
+}
+
+spec fn Board.leads_through(self, leg: Leg, branch: Str) -> Bool {
+  leg.wire < @wires.size and branches_of(@wires.value_at(leg.wire), leg.is_inward).has(branch)
+}
+
+proof fn legs_follow_ranks(board: Board, branch: Str, a: Leg, b: Leg) {
+  require board.is_leg(a), board.leads_through(a, branch)
+  require board.is_leg(b), board.leads_through(b, branch)
+  require a.wire != b.wire, not is_left_of(b, a)
+  claim board.rank_in(branch, a.wire) < board.rank_in(branch, b.wire)
+
+  rank_of_leg(board, branch, a)
+  rank_of_leg(board, branch, b)
+}
+
+proof fn ranked_wires_never_cross(board: Board, branch: Str, left: Size, right: Size) {
+  require left < board.wires.size, right < board.wires.size
+  require board.rank_in(branch, left) < board.rank_in(branch, right)
+
+  spec on_left = board.wires.value_at(left)
+  spec on_right = board.wires.value_at(right)
+  claim never_cross_in(board.tree, branch, on_left, on_right)
+
+  prove every a in 0..on_left.route.size {
+    every b in 0..on_right.route.size {
+      if on_left.route[a] == branch and on_right.route[b] == branch {
+        way_out(board.tree, on_left, a) <= way_out(board.tree, on_right, b)
+      }
+    }
+  } by {
+    if on_left.route[a] == branch and on_right.route[b] == branch {
+      rank_starts_with_exit(board, left, a)
+      rank_starts_with_exit(board, right, b)
+      ways_out_follow_exits(board.tree, spans_of(board.tree), on_left, a, on_right, b)
+    }
+  }
+}
+
+proof fn rank_starts_with_exit(board: Board, number: Size, step: Int) {
+  require number < board.wires.size, 0 <= step < board.wires.value_at(number).route.size
+
+  spec wire = board.wires.value_at(number)
+  claim board.rank_in(wire.route[step], number).0
+    == exit_from(board.tree, spans_of(board.tree), wire, step)
+
+  route_has_no_repeats(board.tree, wire)
+}
+
+proof fn rank_of_leg(board: Board, branch: Str, leg: Leg) {
+  require board.is_leg(leg), board.leads_through(leg, branch)
+  claim board.rank_in(branch, leg.wire)
+    == (
+      leg.exit,
+      group(leg),
+      if group(leg) == 2 { 0 } else { -leg.other_end },
+      if group(leg) == 1 { -leg.wire } else { leg.wire },
+    )
+
+  spec wire = board.wires.value_at(leg.wire)
+  route_has_no_repeats(board.tree, wire)
+  if wire.jumper is not none {
+    exit_is_within(board.tree, spans_of(board.tree), wire, 0)
+    other_end_is_outside(board.tree, spans_of(board.tree), wire, 0)
+  }
+}
+
+proof fn route_has_no_repeats(tree: Tree, wire: Wire) {
+  require fits(tree, wire)
+  claim every later in 0..wire.route.size {
+    every earlier in 0..later { wire.route[earlier] != wire.route[later] }
+  } by {
+    if earlier < inward_steps(wire) <= later {
+      exit_is_within(tree, spans_of(tree), wire, earlier)
+      other_end_is_outside(tree, spans_of(tree), wire, later)
+    } else {
+      numbers_grow_outward(tree, wire, earlier, later)
+    }
+  }
+}
+
+proof fn numbers_grow_outward(tree: Tree, wire: Wire, earlier: Int, later: Int) {
+  require fits(tree, wire), 0 <= earlier < later < wire.route.size
+  require not (earlier < inward_steps(wire) <= later)
+  decreases later - earlier
+
+  spec growth = tree.numbers[wire.route[later]] - tree.numbers[wire.route[earlier]]
+  claim if later < inward_steps(wire) { growth < 0 } else { growth > 0 }
+
+  if earlier + 1 < later { numbers_grow_outward(tree, wire, earlier, later - 1) }
+}
+
+// Only one of a jumper's exits is within the span of any branch on its route.
+proof fn other_end_is_outside(tree: Tree, spans: [Span], wire: Wire, step: Int) {
+  require is_outline(spans, tree.parents), fits(tree, wire), 0 <= step < wire.route.size
+  decreases if step < inward_steps(wire) { inward_steps(wire) - step } else { step }
+
+  spec span = spans[tree.numbers[wire.route[step]]]
+  claim if wire.jumper is some(jumper) {
+    other = if step < jumper.inward_steps { jumper.second } else { jumper.first }
+    not (span.left <= end_number(tree, spans, other) <= span.right)
+  }
+
+  spec turn = inward_steps(wire)
+  if step + 1 < turn {
+    other_end_is_outside(tree, spans, wire, step + 1)
+  } else if step > turn {
+    other_end_is_outside(tree, spans, wire, step - 1)
+  } else if 0 < turn < wire.route.size {
+    exit_is_within(tree, spans, wire, turn - 1)
+    exit_is_within(tree, spans, wire, turn)
+  }
 }

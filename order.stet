@@ -38,6 +38,10 @@ pub fn Board.laying_order(self) -> List<Wire> {
     }
   }
 
+  claim every later in 0..result.size {
+    every earlier in 0..later { @is_laid_before(result[earlier], result[later]) }
+  }
+
   spans = spans_of(@tree)
   var order = @wires.values()
   order.sort_by_int(wire => turn_of(@tree, spans, wire))
@@ -75,8 +79,25 @@ pub fn Board.laying_order(self) -> List<Wire> {
     })
   }
 
+  prove every later in 0..order.size {
+    every earlier in 0..later { @is_laid_before(order[earlier], order[later]) }
+  } by {
+    tied_items_kept_order(order, @wires.values(), earlier, later, (a, b) => {
+      turn_of(@tree, spans, a) < turn_of(@tree, spans, b)
+    })
+  }
+
   order
 }
+
+// The laying order as a rule about any two wires, so that other lists can claim to follow it.
+spec fn Board.is_laid_before(self, a: Wire, b: Wire) -> Bool {
+  spans = spans_of(@tree)
+  (turn_of(@tree, spans, a), @number_of(a)) < (turn_of(@tree, spans, b), @number_of(b))
+}
+
+// Wires are numbered as they're added.
+spec fn Board.number_of(self, wire: Wire) -> Int { @wires.position(wire.name) else -1 }
 
 // Whether only the order that they were added in says which of two wires is laid first.
 spec fn share_turn(a: Wire, b: Wire) -> Bool {
