@@ -73,9 +73,75 @@ pub fn Board.layout(self, branch: Str) -> List<Wire> fails LookupError {
 // Returns the layouts of all the branches, by their numbers, at about the cost of one. Each has the
 // numbers of its wires, from right to left.
 internal fn Board.lanes(self) -> List<List<Size>> {
+  claim @has_lanes(result)
+
+  legs = @sorted_legs()
+  var lanes = List.filled(@tree.parents.size, List<Size>())
+  for at, leg in reverse legs {
+    invariant lanes.size == @tree.parents.size
+    invariant every number, lane in lanes {
+      @is_lane_from(at, legs, @tree.numbers.key_at(number), lane)
+    }
+
+    spec before = lanes
+    branches = branches_of(@wires.value_at(leg.wire), leg.is_inward)
+    proof route_has_no_repeats(@tree, @wires.value_at(leg.wire))
+    join_lanes(edit lanes, @tree, branches, leg.wire)
+    prove every number, lane in lanes {
+      @is_lane_from(at, legs, @tree.numbers.key_at(number), lane)
+    } by {
+      lane_grows(self, at, legs, @tree.numbers.key_at(number), before[number], lane)
+    }
+  }
+
+  prove every number, lane in lanes { @is_lane(@tree.numbers.key_at(number), lane) } by {
+    lane_is_whole(self, legs, @tree.numbers.key_at(number), lane)
+  }
+
+  lanes
+}
+
+fn join_lanes(edit lanes: List<List<Size>>, tree: Tree, branches: [Text], wire: Size) {
+  proved require lanes.size == tree.parents.size and every branch in branches { tree.has(branch) }
+  proved require every later in 0..branches.size {
+    every earlier in 0..later { branches[earlier] != branches[later] }
+  }
+
+  claim lanes.size == old lanes.size
+  claim every number, lane in lanes {
+    lane
+      == if branches.has(tree.numbers.key_at(number)) {
+        (old lanes)[number] + [wire]
+      } else {
+        (old lanes)[number]
+      }
+  }
+
+  for done, branch in branches {
+    invariant lanes.size == old lanes.size
+    invariant every number, lane in lanes {
+      lane
+        == if branches[..done].has(tree.numbers.key_at(number)) {
+          (old lanes)[number] + [wire]
+        } else {
+          (old lanes)[number]
+        }
+    }
+
+    lanes[tree.numbers[branch]].push(wire)
+  }
+}
+
+fn Board.sorted_legs(self) -> List<Leg> {
+  claim @are_sorted_legs(result)
+
   spans = spans_of(@tree)
   var legs = List<Leg>()
   for number in 0..@wires.size {
+    invariant every leg in legs { leg.wire < number and @is_leg(leg) }
+    invariant legs.all_distinct(leg => (leg.wire, leg.is_inward))
+    invariant every done in 0..number { @has_legs(legs, done) }
+
     wire = @wires.value_at(number)
     legs.push(leg_of(@tree, spans, wire, number, is_inward: false))
     if wire.jumper is not none {
@@ -83,15 +149,10 @@ internal fn Board.lanes(self) -> List<List<Size>> {
     }
   }
 
+  spec unsorted = legs
   legs.sort_with(is_left_of)
-  var lanes = List.filled(spans.size, List<Size>())
-  for leg in reverse legs {
-    for branch in branches_of(@wires.value_at(leg.wire), leg.is_inward) {
-      lanes[@tree.numbers[branch]].push(leg.wire)
-    }
-  }
-
-  lanes
+  proof permutation_distinct(legs, unsorted, leg => (leg.wire, leg.is_inward))
+  legs
 }
 
 // The part of a route that leads outward to one exit. An ordinary wire is one leg, and has that
@@ -174,6 +235,11 @@ spec fn Board.is_leg(self, leg: Leg) -> Bool {
 
 spec fn Board.leads_through(self, leg: Leg, branch: Str) -> Bool {
   leg.wire < @wires.size and branches_of(@wires.value_at(leg.wire), leg.is_inward).has(branch)
+}
+
+internal proof fn no_wires_tie(board: Board, branch: Str, a: Str, b: Str) {
+  require board.wires.has(a), board.wires.has(b), a != b
+  claim board.lies_left(branch, a, b) or board.lies_left(branch, b, a)
 }
 
 proof fn legs_follow_ranks(board: Board, branch: Str, a: Leg, b: Leg) {
@@ -282,4 +348,86 @@ proof fn other_end_is_outside(tree: Tree, spans: [Span], wire: Wire, step: Int) 
     exit_is_within(tree, spans, wire, turn - 1)
     exit_is_within(tree, spans, wire, turn)
   }
+}
+
+internal spec fn Board.has_lanes(self, lanes: [List<Size>]) -> Bool {
+  lanes.size == @tree.parents.size
+    and every number, lane in lanes { @is_lane(@tree.numbers.key_at(number), lane) }
+}
+
+// Whether these are the numbers of just the wires in a branch, from right to left.
+internal spec fn Board.is_lane(self, branch: Str, lane: [Size]) -> Bool {
+  (every wire in lane {
+    wire < @wires.size and @wires.value_at(wire).route.has(branch)
+  })
+    and (every wire in 0..@wires.size {
+      if @wires.value_at(wire).route.has(branch) {
+        any other in lane { other == wire }
+      }
+    })
+    and every left in 0..lane.size {
+      every right in 0..left { @rank_in(branch, lane[left]) < @rank_in(branch, lane[right]) }
+    }
+}
+
+spec fn Board.has_legs(self, legs: [Leg], wire: Int) -> Bool {
+  (any leg in legs { leg.wire == wire and not leg.is_inward })
+    and if @wires.value_at(wire).jumper is not none {
+      any leg in legs { leg.wire == wire and leg.is_inward }
+    }
+}
+
+spec fn Board.are_sorted_legs(self, legs: [Leg]) -> Bool {
+  (every leg in legs { @is_leg(leg) })
+    and legs.all_distinct(leg => (leg.wire, leg.is_inward))
+    and (every wire in 0..@wires.size { @has_legs(legs, wire) })
+    and legs.sorted(is_left_of)
+}
+
+// Whether this is a branch's lane, as far as the legs from first on make it.
+spec fn Board.is_lane_from(self, first: Int, legs: [Leg], branch: Str, lane: [Size]) -> Bool {
+  opaque
+
+  (every wire in lane {
+    any at in first..legs.size { legs[at].wire == wire and @leads_through(legs[at], branch) }
+  })
+    and (every at in first..legs.size {
+      if @leads_through(legs[at], branch) { lane.has(legs[at].wire) }
+    })
+    and every left in 0..lane.size {
+      every right in 0..left { @rank_in(branch, lane[left]) < @rank_in(branch, lane[right]) }
+    }
+}
+
+proof fn lane_grows(
+  board: Board,
+  at: Int,
+  legs: [Leg],
+  branch: Str,
+  before: [Size],
+  after: [Size],
+) {
+  require board.are_sorted_legs(legs), 0 <= at < legs.size
+  require board.is_lane_from(at + 1, legs, branch, before)
+  require after
+    == if board.leads_through(legs[at], branch) { before + [legs[at].wire] } else { before }
+  claim board.is_lane_from(at, legs, branch, after)
+
+  if board.leads_through(legs[at], branch) {
+    route_has_no_repeats(board.tree, board.wires.value_at(legs[at].wire))
+    prove every later in at + 1..legs.size {
+      if board.leads_through(legs[later], branch) {
+        board.rank_in(branch, legs[at].wire) < board.rank_in(branch, legs[later].wire)
+      }
+    } by {
+      if board.leads_through(legs[later], branch) {
+        legs_follow_ranks(board, branch, legs[at], legs[later])
+      }
+    }
+  }
+}
+
+proof fn lane_is_whole(board: Board, legs: [Leg], branch: Str, lane: [Size]) {
+  require board.are_sorted_legs(legs), board.is_lane_from(0, legs, branch, lane)
+  claim board.is_lane(branch, lane)
 }

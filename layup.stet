@@ -9,7 +9,7 @@ must not panic
 import runs
 import ./board
 import ./jobs { Jobs }
-import ./places { Places }
+import ./places { Places, is_place }
 import ./progress { Progress, runs_through }
 
 pub type Board = board.Board
@@ -34,6 +34,8 @@ pub unique type Assembly {
   jobs: Jobs,
 }
   claim every branch: Text { @jobs.has(branch) == (@progress.status(branch) is not none) }
+  claim identical(@places.board.wires, @progress.wires) and @places.follows(@progress.down)
+  claim every pub method { identical(@places.board, old @places.board) }
   claim every pub method {
     identical(@progress.wires, old @progress.wires) and if fails { identical(self, old self) }
   }
@@ -136,6 +138,15 @@ pub fn Assembly.pull(edit self, wire: Str) fails ReportError {
 
 // Says where a wire goes now in each branch of its route, whether it's up or down.
 pub fn Assembly.place(self, wire: Str) -> List<Place> fails ReportError {
+  claim if @progress.wires.has(wire) { succeeds } else { fails :unknown_wire(wire) }
+  claim if succeeds {
+    result.map(place => place.branch) == @progress.wires[wire].route
+  }
+
+  claim if succeeds {
+    every place in result { is_place(place, wire, @places.board, @progress.down) }
+  }
+
   if not @progress.wires.has(wire) { fail :unknown_wire(wire) }
   @places.of(wire)
 }
@@ -190,9 +201,16 @@ fn Assembly.run_job(self, branch: Str) {
 
 // Whether it has this board's wires, none is down, and each branch with wires is waiting.
 internal spec fn Assembly.is_fresh(self, formboard: Board) -> Bool {
-  identical(@progress.wires, formboard.wires) and @progress.down.is_empty() and every branch: Text {
-    if @progress.has_wires(branch) { @status(branch) == :waiting } else { @status(branch) is none }
-  }
+  identical(@places.board, formboard)
+    and identical(@progress.wires, formboard.wires)
+    and @progress.down.is_empty()
+    and every branch: Text {
+      if @progress.has_wires(branch) {
+        @status(branch) == :waiting
+      } else {
+        @status(branch) is none
+      }
+    }
 }
 
 // How many times a branch's job has run, if the branch has one.

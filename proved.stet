@@ -2,9 +2,11 @@
 
 must be proved
 
+import ./board
 import ./jobs { call_once }
 import ./layup { Assembly, Board, Job }
-import ./progress { Progress }
+import ./places { Place, is_place }
+import ./progress { Progress, runs_through }
 
 pub type Report = laid(Text) | pulled(Text) | retaped(Text)
 
@@ -89,6 +91,104 @@ pub fn flag_stays(edit assembly: Assembly, reports: [Report], watched: Str) {
   claim assembly.status(watched) == :needs_retaping
 
   for report in reports { apply(edit assembly, report) }
+}
+
+// Returns what's in a branch, from left to right, after any reports by a worker who puts each wire
+// in the place that's given. It's the branch's layout without the wires that are up, and a layout
+// is proved to have no crossing between any two of its wires.
+pub fn places_make_layout(
+  edit assembly: Assembly,
+  formboard: Board,
+  reports: [Report],
+  watched: Str,
+) -> List<Text> {
+  proved require assembly.is_fresh(formboard) and formboard.tree.has(watched)
+  claim result == formboard.layout(watched)
+    .map(wire => wire.name)
+    .filter(name => assembly.progress.down.has(name))
+
+  var row = List<Text>()
+  for report in reports {
+    invariant identical(assembly.places.board, formboard)
+    invariant is_row(row, watched, formboard, assembly.progress.down)
+
+    match report {
+      :laid(wire) => {
+        places = assembly.place(wire) catch _ { continue }
+        spec before = assembly.progress.down
+        assembly.lay(wire) catch _ { never }
+        if places.first_where(place => place.branch == watched) is some(place) {
+          put_in_place(edit row, wire, place, formboard, proof_only(before))
+        }
+      }
+      :pulled(wire) => {
+        assembly.pull(wire) catch _ { continue }
+        row.retain(name => name != wire)
+      }
+      :retaped(branch) => assembly.mark_retaped(branch) catch _ {}
+    }
+  }
+
+  proof row_is_layout(row, watched, formboard, assembly.progress.down)
+  row
+}
+
+fn put_in_place(
+  edit row: List<Text>,
+  wire: Str,
+  place: Place,
+  formboard: Board,
+  down: ProofOnly<Set<Text>>,
+) {
+  proved require is_row(row, place.branch, formboard, down)
+    and is_place(place, wire, formboard, down)
+  proved require formboard.wires.has(wire)
+  claim every name: Text { row.has(name) == (name == wire or (old row).has(name)) }
+  claim is_in_order(row, place.branch, formboard)
+
+  row.retain(name => name != wire)
+  at = if place.on_left is some(nearest) { (row.find(nearest) else never) + 1 } else { 0 }
+  prove every name in row {
+    formboard.lies_left(place.branch, name, wire) or formboard.lies_left(place.branch, wire, name)
+  } by {
+    board.no_wires_tie(formboard, place.branch, name, wire)
+  }
+
+  prove every left in 0..at { formboard.lies_left(place.branch, row[left], wire) }
+  prove every right in at..row.size { formboard.lies_left(place.branch, wire, row[right]) }
+  row.insert(at, wire)
+}
+
+// Whether these are just the wires that are down in a branch, in the order of its layout.
+spec fn is_row(row: [Text], branch: Str, formboard: Board, down: Set<Text>) -> Bool {
+  is_in_order(row, branch, formboard) and every name: Text {
+    row.has(name) == (down.has(name) and runs_through(formboard.wires, name, branch))
+  }
+}
+
+spec fn is_in_order(row: [Text], branch: Str, formboard: Board) -> Bool {
+  every right in 0..row.size {
+    every left in 0..right { formboard.lies_left(branch, row[left], row[right]) }
+  }
+}
+
+proof fn row_is_layout(row: [Text], branch: Str, formboard: Board, down: Set<Text>) {
+  require is_row(row, branch, formboard, down), formboard.tree.has(branch)
+
+  spec names = formboard.layout(branch).map(wire => wire.name)
+  claim row == names.filter(name => down.has(name))
+
+  prove is_in_order(names, branch, formboard)
+  prove every name: Text {
+    names.has(name) == runs_through(formboard.wires, name, branch)
+  }
+
+  prove is_row(names.filter(name => down.has(name)), branch, formboard, down)
+  same_members_sorted(
+    row,
+    names.filter(name => down.has(name)),
+    (a, b) => formboard.lies_left(branch, a, b),
+  )
 }
 
 // A report that's refused is skipped, so that the rules cover what comes after one.

@@ -35,14 +35,15 @@ fn expected(n: Int, branch: Str) -> Text? {
 
 fn main() -> u8 {
   board = large_board()
-  var right = 0
+  var is_right = true
   taped = layup.assemble(
     board,
     _ => () => {},
     (edit assembly) => {
       for n, wire in board.laying_order() {
-        right += assembly.place(wire.name)
-          .count(place => place.on_left == expected(n, place.branch))
+        places = assembly.place(wire.name)
+        if places.map(place => place.branch) != wire.route { is_right = false }
+        if places.any(place => place.on_left != expected(n, place.branch)) { is_right = false }
         assembly.lay(wire.name)
       }
 
@@ -50,6 +51,6 @@ fn main() -> u8 {
     },
   )
 
-  Console.print("{right} places are right, {taped} taped")
-  if right == (ordinary + 2 * jumpers) * arm_length and taped == 2 * arm_length { 0 } else { 1 }
+  Console.print("places are right: {is_right}, {taped} taped")
+  if is_right and taped == 2 * arm_length { 0 } else { 1 }
 }
