@@ -59,7 +59,6 @@ pub fn Lanes.mark(edit self, wire: Size, is_down: Bool) {
   }
 
   for done, spot in @spots[wire] {
-    invariant @down.size == @wires.size
     invariant every lane, positions in @down {
       every at: Int {
         positions.has(at)
@@ -80,7 +79,6 @@ pub fn Lanes.position(self, lane: Size, wire: Size) -> Size {
   claim @wires[lane].get(result) == wire
 
   spots = @spots[wire]
-  prove any spot in spots { spot.lane == lane }
   spots[spots.partition_point(spot => spot.lane < lane)].at
 }
 

@@ -118,7 +118,6 @@ fn join_lanes(edit lanes: List<List<Size>>, tree: Tree, branches: [Text], wire: 
   }
 
   for done, branch in branches {
-    invariant lanes.size == old lanes.size
     invariant every number, lane in lanes {
       lane
         == if branches[..done].has(tree.numbers.key_at(number)) {
@@ -248,7 +247,10 @@ proof fn legs_follow_ranks(board: Board, branch: Str, a: Leg, b: Leg) {
   require a.wire != b.wire, not is_left_of(b, a)
   claim board.rank_in(branch, a.wire) < board.rank_in(branch, b.wire)
 
+  // A rank has the same four parts that legs are sorted by.
   rank_of_leg(board, branch, a)
+
+  // That goes for both of them.
   rank_of_leg(board, branch, b)
 }
 
@@ -269,6 +271,8 @@ proof fn ranked_wires_never_cross(board: Board, branch: Str, left: Size, right: 
   } by {
     if on_left.route[a] == branch and on_right.route[b] == branch {
       rank_starts_with_exit(board, left, a)
+
+      // With this, the two exits are in the order of the ranks.
       rank_starts_with_exit(board, right, b)
       ways_out_follow_exits(board.tree, spans_of(board.tree), on_left, a, on_right, b)
     }

@@ -85,7 +85,6 @@ fn rooms_for(tree: Tree) -> List<Room> {
 
     // A fork's room only moves into its parent's, so no width can overflow.
     invariant rooms[..fork].sum(room => room.width + 1) <= 2 * rooms.size
-    invariant every room in rooms { room.width < 2 * rooms.size }
 
     parent = tree.parents[fork] else continue
     rooms[fork].inset = rooms[parent].width

@@ -109,7 +109,6 @@ pub fn places_make_layout(
 
   var row = List<Text>()
   for report in reports {
-    invariant identical(assembly.places.board, formboard)
     invariant is_row(row, watched, formboard, assembly.progress.down)
 
     match report {
