@@ -14,22 +14,10 @@ None.
 6. A branch that loses a wire after it was taped is flagged, and stays flagged until it's retaped.
 
 ## Other rules
-- An ordinary wire's route may start in any branch, but one that turns back toward the trunk is
-  refused. A wire that starts at a connector partway out is a jumper.
-- A jumper's route goes from its first end inward, and then out to its second. It leaves out the
-  meeting branch, which is the outermost one that both ends are on or beyond.
-- Wires and jumpers share one set of names. A jumper is refused for a repeated name, then for an
-  unknown branch (first end first), and then for two ends on one branch.
-- Ordinary wires that share an exit are laid in the order that they were added. Jumpers follow all
-  the ordinary wires, in the order that they were added.
-- A branch's layout is sorted by the exit that each wire reaches going outward. At one exit, jumpers
-  from further left come first, then ordinary wires, then jumpers to further right.
-- A jumper crosses an ordinary wire that runs through its meeting branch and exits strictly between
-  its exits, and a jumper if each has an exit strictly between the other's. Nothing else crosses.
-- A wire that's laid out of turn is accepted. Its place can be asked whether it's up or down, and
-  asking changes nothing.
-- A jumper is laid and pulled whole. For taping, it's a wire of each branch on its route, and of no
-  other.
+- An ordinary wire's route may not turn back toward the trunk.
+- A jumper is refused for a repeated name, then for an unknown branch (first end first), and then
+  for two ends on one branch. Each message names the jumper.
+- Ordinary wires that share an exit are laid in the order that they were added.
 - A branch with no wires has an empty layout, and no job.
 - Retaping doesn't run the job again.
 - A job that's due when the caller has no time left is still used up.

@@ -1,8 +1,9 @@
 # layup
 
 A Stet package for building wire harnesses on a formboard. It works out an order to lay the wires
-in so that none has to cross another to reach its exit. It also holds a taping job for each branch,
-and runs that job when the branch's last wire is reported down.
+in so that none has to cross another to reach its exit, says where each one lies, and lists the
+crossings that jumpers force. It also holds a taping job for each branch, and runs that job when the
+branch's last wire is reported down.
 
 Add it to your project with `stet add PATH/TO/layup shop/layup`. To call `lay`, write
 `may use tasks` below its entry in your package.stet. It needs no other grant.
@@ -59,19 +60,52 @@ retape door
                     lock
 ```
 
-Left and right are as seen facing outward. Wires lie side by side, and each goes down to the right
-of those before it. At a branch's far end, its ways out are its left exit, its forks in the order
-they were added, and its right exit. For an exit partway along a channel, make that two branches.
+Left and right are as seen facing outward. Wires lie side by side, and in the laying order each
+ordinary wire goes down to the right of those before it. At a branch's far end, its ways out are its
+left exit, its forks in the order they were added, and its right exit. For an exit partway along a
+channel, make that two branches.
 
 | Call | What it does |
 |-|-|
 | `Board.new(trunk)` | Makes a board with one branch. |
 | `board.add_branch(name, parent)` | Adds a fork at the end of `parent`, to the right of its others. |
 | `board.add_wire(name, route, exit)` | Adds a wire. Its route starts in any branch and goes outward, and it exits at the end of the last one. |
-| `board.laying_order()` | Returns the wires in the order to lay them. |
+| `board.add_jumper(name, first, second)` | Adds a jumper between two exits, each an `End { branch, side }`. |
+| `board.laying_order()` | Returns the wires in the order to lay them, with the jumpers last. |
+| `board.layout(branch)` | Returns a branch's wires and jumpers from left to right. |
+| `board.crossings(wire)` | Returns those that a wire or a jumper crosses, in laying order. |
 
 A repeated name, an unknown branch, or a route that's empty or doesn't join up fails with a
-`BoardError`, and changes nothing.
+`BoardError`. A jumper fails with a `JumperError` for a repeated name, an unknown branch, or two
+ends on one branch. Neither changes anything. `layout` and `crossings` fail with a `LookupError` for
+an unknown name.
+
+## Jumpers
+
+A jumper runs from one connector to another. Its meeting branch is the outermost one that both ends
+are on or beyond. Its route goes inward from the first end to that branch's far end, and outward to
+the second, and leaves the meeting branch out. On the board above:
+
+```stet
+board.add_jumper("chime", End { branch: "door", side: :right }, End { branch: "dash", side: :left })
+board.wires["chime"].route  // door, dash
+board.layout("door")        // mirror, chime, lock
+board.crossings("chime")    // mirror
+```
+
+A jumper is a `Wire` whose `jumper` field isn't none. That has its `first` and `second` ends, its
+`meeting` branch, and how many `inward_steps` of its route come before the turn. Its `exit` is the
+side of its second end. Wires and jumpers share one set of names, and `board.wires` has both.
+
+A layout is sorted by the exit that each wire reaches going outward. At one exit, jumpers whose
+other end is further left come first, then ordinary wires in the order added, then jumpers whose
+other end is further right. Within either group of jumpers, the one whose other end is further right
+lies further left. Those that share both exits lie in the order added toward the left-hand exit, and
+reversed toward the other.
+
+A jumper crosses an ordinary wire that runs through its meeting branch and exits strictly between
+its exits. Two jumpers cross when each has an exit strictly between the other's. Each call of
+`layout` or `crossings` looks through the whole board.
 
 ## Taping
 
@@ -80,15 +114,19 @@ branch that has wires, and then `work`, which gets an `Assembly` to report to.
 
 | Call | What it does |
 |-|-|
+| `assembly.place(wire)` | Says where a wire goes now, whether it's up or down. Each `Place` has a `branch` of its route, and `on_left`, the nearest wire on its left that's down. It goes just right of that one, or at the left edge if there's none. |
 | `assembly.lay(wire)` | Reports a wire down, and runs the jobs of the branches that it completes for the first time. |
 | `assembly.pull(wire)` | Reports a wire up, and flags the taped branches on its route. |
 | `assembly.mark_retaped(branch)` | Clears a branch's flag. All of its wires have to be down. |
 | `assembly.status(branch)` | Returns `:waiting`, `:taped` or `:needs_retaping`, or none if no wire runs through such a branch. |
 | `assembly.branches_with(status)` | Lists the branches that have that status. |
 
-A report that's refused fails with a `ReportError`, and changes nothing. A job can use your ports
-and wait. It can't fail and is never run again, so it has to deal with a jammed printer itself. An
-assembly is only kept in memory, and a new one starts with no wires down.
+Here a jumper counts as a wire of each branch on its route, and is laid and pulled whole. Wires may
+be laid in any order, so ask for the place of a jumper, or of a wire that's out of turn.
+
+A report or a `place` that's refused fails with a `ReportError`, and changes nothing. A job can use
+your ports and wait. It can't fail and is never run again, so it has to deal with a jammed printer
+itself. An assembly is only kept in memory, and a new one starts with no wires down.
 
 If your task is canceled or its time limit passes, the jobs that are due get 5 s more between them,
 which is the most that Stet lets a package add. Your own cleanups share that time. After it, the
@@ -104,12 +142,28 @@ The board and its order:
   is on the board, and it becomes that parent's rightmost fork.
 - A wire is accepted exactly when its name is new and its route joins up, so every such board has
   an order.
-- The laying order has each of the board's wires exactly once. Wires that share an exit stay in the
-  order that they were added.
-- Within every branch, no two wires in the order cross at an exit or a fork, and no wire lies
+- A jumper is accepted exactly when its name is new and its ends are on two branches of the board,
+  and otherwise gets the first `JumperError` that applies. Its route leads in from its first end to
+  the meeting branch, and out to its second.
+- The laying order has each of the board's wires and jumpers exactly once. Ordinary wires that share
+  an exit stay in the order that they were added. Jumpers come last, in the order that they were
+  added.
+- Within every branch, no two ordinary wires in the order cross at an exit or a fork, and none lies
   between another and its exit unless it leaves there too.
 
-Taping:
+Layouts, crossings and places:
+
+- A branch's layout has just the wires and jumpers that run through it, each once, sorted as above.
+  No two of them cross at that branch's exits or forks.
+- `crossings` lists just the wires and jumpers that the rule above gives, each once, in laying
+  order.
+- For each branch of a route, in order, `place` names the nearest wire on the left in the layout
+  that's down, or none if there isn't one.
+- After any run of lays, pulls and retapings, wires that were put in the places given lie as in the
+  layout, without those that are up.
+- All three questions are refused exactly when the name is unknown.
+
+Taping, where wires include jumpers:
 
 - `assemble` asks `job_for` exactly once for each branch that has wires, and for no other. It runs
   no job, and hands over an assembly in which no wire is down and each of those branches is waiting.
@@ -137,20 +191,22 @@ A refused call changes nothing, and no lookup or arithmetic in the package can p
 - The proofs count the calls of `Jobs.run`, which is proved to call a job once through `call_once`.
   No code outside jobs.stet can reach a job. If a change to that file also called one directly, or
   handed one out, no proof would notice.
-- No wires cross if they're laid in the order. Nothing checks that they are.
-- They're about where wires leave a branch. A wire that starts partway out may start in the middle
-  of a bundle.
+- No wires cross within a branch if they're put in their places. Nothing checks that they are.
+- They're about where wires leave a branch, going outward. An ordinary wire that starts partway out
+  may start in the middle of a bundle, so enter one that has a connector there as a jumper.
 
 ### What's only tested
 
 - That the job which runs for a branch is the one that `job_for` gave for it.
 - The order of jobs that are due together, of the calls of `job_for`, and of `branches_with`.
-- Which `BoardError` a refusal gives, and the text of all nine errors.
+- Which `BoardError` a refusal gives, and the text of every error.
+- That wires keep their order from a branch into its fork, and that two jumpers which swap sides
+  along the way are listed as crossing.
 - That due jobs get 5 s more after a cancel or a time limit, and that the caller is told of it. The
   proofs only say that a job is called, and not that it has time to do its work.
 - That harnesses built at the same time don't affect each other.
 - That a program which copies an assembly, and so could run a job twice, doesn't compile.
 - That another project can import the package with just the one grant.
 
-The tests also compare the package with plain models on generated boards and reports, and build one
-harness of 200,000 wires.
+The tests also compare the package with plain models on generated boards and reports. They build one
+harness of 200,000 wires, and ask every place on one of 20,000, a third of them jumpers.

@@ -1,5 +1,5 @@
 import layup { Board }
-import ./boards { Sketch, door, door_with_lamp, door_with_speaker, names }
+import ./boards { Sketch, door, door_with_lamp, door_with_speaker, left_of, names, right_of }
 import ./paper { Paper }
 
 fn crossings(board: Board, wire: Str) -> Text { names(board.crossings(wire)).join(" ") }
@@ -47,4 +47,17 @@ test "on any board, two jumpers that twist are listed as crossing" (sketch: Sket
       expect sides.size < 2 or crossed.has(other.name)
     }
   }
+}
+
+test "the README's jumper lies and crosses as it shows" {
+  var board = Board.new("trunk")
+  board.add_branch("dash", parent: "trunk")
+  board.add_branch("door", parent: "trunk")
+  board.add_wire("lock", ["trunk", "door"], :right)
+  board.add_wire("radio", ["trunk", "dash"], :left)
+  board.add_wire("mirror", ["trunk", "door"], :left)
+  board.add_jumper("chime", right_of("door"), left_of("dash"))
+  expect board.wires["chime"].route == ["door", "dash"]
+  expect names(board.layout("door")) == ["mirror", "chime", "lock"]
+  expect crossings(board, "chime") == "mirror"
 }
