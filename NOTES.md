@@ -1,7 +1,11 @@
 # Notes
 
 ## Open questions
-None.
+1. Should a branch that's flagged for retaping stay flagged after a restart? The bookmark ticket
+   says that a branch is then taped if its wires are all down, and otherwise waiting. For a flagged
+   branch, either would drop the flag (rule 6), and waiting would also run its job again (rule 5).
+   The ticket names neither rule, so they're kept: the branch is still flagged, and its job isn't
+   asked for. Every other branch is as the ticket says.
 
 ## Rules that must always hold
 1. The laying order has each wire and jumper exactly once.
@@ -12,6 +16,10 @@ None.
 5. A branch's job runs once its last wire is down, and never again, even if a wire is pulled and
    laid again.
 6. A branch that loses a wire after it was taped is flagged, and stays flagged until it's retaped.
+7. After carrying on from a bookmark, the same wires are down, and every wire's place is as it was.
+8. Taking a bookmark runs no job, and neither does carrying on from one.
+
+Rules 4 to 6 hold across a restart too, for what was reported before the bookmark was taken.
 
 ## Other rules
 - An ordinary wire's route may not turn back toward the trunk.
@@ -26,6 +34,10 @@ None.
 - Jobs that are due together run one after another, in the order of the wire's route, and have all
   finished when `lay` returns.
 - `branches_with` lists branches in the order that routes first reach them, taking the wires and
-  jumpers together in the order that they were added. `assemble` asks for their jobs in that order
-  too.
+  jumpers together in the order that they were added. `assemble` and `carry_on` ask for their
+  jobs in that order too.
 - Names are compared exactly, and a wire may have the same name as a branch.
+- A board whose branches, or whose wires and jumpers, were added in another order counts as another
+  board. So does one that differs only in a branch with no wires.
+- A damaged bookmark is refused as not being a bookmark, whichever board it's tried on. White space
+  around one, such as a final line break, isn't damage.
