@@ -1,6 +1,6 @@
 // A formboard's tree of branches, and the wires that run through it.
 
-part order, layout, crossings, proofs/layout
+part order, layout, crossings, plan, proofs/layout
 
 import ./tree { Tree }
 
