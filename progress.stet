@@ -74,6 +74,17 @@ pub fn Progress.new(wires: Map<Text, Wire>) -> Progress {
   Progress { wires, down: Set(), bundles }
 }
 
+// Picks up earlier work, in which these wires were down and these branches were flagged.
+pub fn Progress.restored(wires: Map<Text, Wire>, down: [Text], flagged: [Text]) -> Progress
+    fails ReportError {
+  var progress = Progress.new(wires)
+
+  // A branch that these complete has had its job already.
+  for wire in down { _ = progress.lay(wire) }
+  for branch in flagged { progress.flag(branch) }
+  progress
+}
+
 // Returns none unless the branch has wires.
 pub fn Progress.status(self, branch: Str) -> Status? {
   claim (result is not none) == @has_wires(branch)
@@ -159,6 +170,11 @@ pub fn Progress.branches_with(self, status: Status) -> List<Text> {
   }
 
   @bundles.keys().filter(branch => @status(branch) == status)
+}
+
+fn Progress.flag(edit self, branch: Str) fails ReportError {
+  edit bundle = @bundles.get(branch) else fail :no_bundle(branch)
+  bundle.status = :needs_retaping
 }
 
 // Taped branches that lose the wire are flagged.
