@@ -8,6 +8,7 @@ must not panic
 
 import runs
 import ./board
+import ./bookmarks
 import ./jobs { Jobs }
 import ./places { Places, is_place }
 import ./progress { Progress, runs_through }
@@ -20,6 +21,7 @@ pub type JumperError = board.JumperError
 pub type LookupError = board.LookupError
 pub type Side = board.Side
 pub type Wire = board.Wire
+pub type BookmarkError = bookmarks.BookmarkError
 pub type Place = places.Place
 pub type ReportError = progress.ReportError
 pub type Status = progress.Status
@@ -33,7 +35,13 @@ pub unique type Assembly {
   internal readonly places: Places,
   jobs: Jobs,
 }
-  claim every branch: Text { @jobs.has(branch) == (@progress.status(branch) is not none) }
+  claim every branch: Text {
+    if @jobs.has(branch) {
+      @progress.status(branch) is not none
+    } else {
+      @progress.status(branch) != :waiting
+    }
+  }
   claim identical(@places.board.wires, @progress.wires) and @places.follows(@progress.down)
   claim every pub method { identical(@places.board, old @places.board) }
   claim every pub method {
@@ -68,6 +76,21 @@ pub fn assemble<R: Owned, E>(
   })
 }
 
+// Like `assemble`, but starts where a bookmark was taken, and only asks for the jobs of the
+// branches that were still waiting. The board has to have been built by the same calls as the
+// bookmark's.
+pub fn carry_on<R: Owned, E>(
+  formboard: Board,
+  bookmark: Str,
+  job_for: scope fn(Str) -> Job,
+  work: scope fn(edit Assembly) -> R fails E,
+) -> R fails BookmarkError | E {
+  runs.keeping(() => {
+    var assembly = Assembly.resume(formboard, bookmark, job_for)
+    work(edit assembly)
+  })
+}
+
 fn Assembly.start(formboard: Board, job_for: fn(Str) -> Job) -> Assembly {
   claim result.is_fresh(formboard)
 
@@ -78,6 +101,18 @@ fn Assembly.start(formboard: Board, job_for: fn(Str) -> Job) -> Assembly {
     jobs: Jobs.new(start.branches_with(:waiting), job_for),
   }
 }
+
+fn Assembly.resume(formboard: Board, bookmark: Str, job_for: fn(Str) -> Job) -> Assembly
+    fails BookmarkError {
+  so_far = bookmarks.restore(formboard, bookmark)
+  places = Places.restored(formboard, so_far.down)
+  jobs = Jobs.new(so_far.branches_with(:waiting), job_for)
+  Assembly { progress: so_far, places, jobs }
+}
+
+// Returns text that `carry_on` can start from, in this run or another. It knows nothing of what's
+// reported later.
+pub fn Assembly.bookmark(self) -> Text { bookmarks.write(@places.board, @progress) }
 
 // Reports that a wire is down, and runs the job of each branch that this completes for the first
 // time. Those run one after another, in the order of the wire's route. If the caller is canceled or
@@ -194,6 +229,7 @@ pub fn Assembly.branches_with(self, status: Status) -> List<Text> {
 fn Assembly.run_job(self, branch: Str) {
   // Nobody is told to tape a bundle that's missing a wire.
   proved require @progress.has_wires(branch) and @progress.is_complete(branch)
+  proved require @jobs.has(branch)
   claim Jobs.run.calls.size == 1 and Jobs.run(branch: branch) called
 
   @jobs.run(branch)

@@ -19,6 +19,18 @@ pub fn Places.new(formboard: Board) -> Places {
   Places { board: formboard, lanes: Lanes.new(formboard.lanes(), formboard.wires.size) }
 }
 
+// Starts with these wires down.
+pub fn Places.restored(formboard: Board, down: Set<Text>) -> Places {
+  from formboard
+
+  var places = Places.new(formboard)
+  for name, _ in formboard.wires {
+    if down.has(name) { places.mark(name, is_down: true) }
+  }
+
+  places
+}
+
 // Whether just these wires are marked as down.
 pub spec fn Places.follows(self, down: Set<Text>) -> Bool {
   opaque

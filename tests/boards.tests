@@ -12,13 +12,12 @@ pub fn car_branches() -> Board {
 }
 
 // The door from the ticket that added jumpers.
-pub fn door() -> Board {
+pub fn door(heat_exit: Side = :right, panel_forks: [Str] = ["switch", "latch"]) -> Board {
   var board = Board.new("trunk")
   board.add_branch("mirror", parent: "trunk")
   board.add_branch("panel", parent: "trunk")
-  board.add_branch("switch", parent: "panel")
-  board.add_branch("latch", parent: "panel")
-  board.add_wire("heat", ["trunk", "mirror"], :right)
+  for fork in panel_forks { board.add_branch(fork, parent: "panel") }
+  board.add_wire("heat", ["trunk", "mirror"], heat_exit)
   board.add_wire("power", ["trunk", "panel", "switch"], :left)
   board.add_wire("lock", ["trunk", "panel", "latch"], :right)
   board.add_jumper("tilt", left_of("switch"), right_of("mirror"))

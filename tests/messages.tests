@@ -1,7 +1,9 @@
 // What a worker reads for each refusal. The names in a message all differ, so a swap shows.
-import layup { BoardError, JumperError, LookupError, ReportError }
+import layup { BoardError, BookmarkError, JumperError, LookupError, ReportError }
 
 fn board_message(error: BoardError) -> Text { "{error}" }
+
+fn bookmark_message(error: BookmarkError) -> Text { "{error}" }
 
 fn jumper_message(error: JumperError) -> Text { "{error}" }
 
@@ -16,6 +18,11 @@ test board_message {
   :empty_route("horn")                  => "wire horn has an empty route"
   :unknown_branch("lamp", "boot")       => "wire lamp runs through boot, which isn't on the board"
   :broken_route("lock", "dash", "door") => "wire lock goes from dash to door, which isn't its fork"
+}
+
+test bookmark_message {
+  :not_a_bookmark => "this text isn't a whole bookmark"
+  :another_board  => "this bookmark is from another board"
 }
 
 test jumper_message {
