@@ -1,6 +1,6 @@
-import layup { Assembly, Status, Wire }
+import layup { Assembly, Place, Status, Wire }
 import ./boards { Pick, Sketch }
-import ./station { FakeStation, Station, signal_station }
+import ./station { FakeStation, Serials, Station, numbered_job, signal_station }
 
 with Station = FakeStation {}
 
@@ -25,6 +25,11 @@ fn Model.status(self, branch: Str) -> Status? {
   if @bundle(branch).is_empty() { return none }
   if @flagged.has(branch) { return :needs_retaping }
   if @jobs_run.has(branch) { :taped } else { :waiting }
+}
+
+fn Model.branches_with(self, status: Status) -> List<Text> {
+  reached = Set.of(@wires.flat_map(wire => copy wire.route)).keys()
+  reached.filter(branch => @status(branch) == status)
 }
 
 fn lay_in_both(edit assembly: Assembly, edit model: Model, name: Str) {
@@ -62,31 +67,65 @@ fn retape_in_both(edit assembly: Assembly, edit model: Model, branch: Str) {
   }
 }
 
+fn follow_steps(edit assembly: Assembly, edit model: Model, sketch: Sketch, steps: [Step]) {
+  for step in steps {
+    match step {
+      :lay(n) => lay_in_both(edit assembly, edit model, "w{n % (sketch.wires.size + 1)}")
+      :pull(n) => pull_in_both(edit assembly, edit model, "w{n % (sketch.wires.size + 1)}")
+      :retape(n) => retape_in_both(edit assembly, edit model, "b{n % (sketch.branches().size + 1)}")
+      :lay_all => for wire in sketch.board().laying_order() {
+        lay_in_both(edit assembly, edit model, wire.name)
+      }
+    }
+
+    expect_as_modeled(assembly, model, sketch)
+  }
+}
+
+fn expect_as_modeled(assembly: Assembly, model: Model, sketch: Sketch) {
+  expect Station.taped == model.jobs_run
+  for branch in sketch.branches() { expect assembly.status(branch) == model.status(branch) }
+  for status in Status.all {
+    expect assembly.branches_with(status) == model.branches_with(status)
+  }
+}
+
 test "any reports on any board run the jobs that the model does" (
   sketch: Sketch,
   steps: List<Step>,
 ) {
   board = sketch.board()
-  branches = sketch.branches()
   var model = Model { wires: board.wires.values() }
-  reached = Set.of(model.wires.flat_map(wire => copy wire.route)).keys()
   layup.assemble(board, signal_station, (edit assembly) => {
-    for step in steps {
-      match step {
-        :lay(n) => lay_in_both(edit assembly, edit model, "w{n % (sketch.wires.size + 1)}")
-        :pull(n) => pull_in_both(edit assembly, edit model, "w{n % (sketch.wires.size + 1)}")
-        :retape(n) => retape_in_both(edit assembly, edit model, "b{n % (branches.size + 1)}")
-        :lay_all => for wire in board.laying_order() {
-          lay_in_both(edit assembly, edit model, wire.name)
-        }
-      }
-
-      expect Station.taped == model.jobs_run
-      statuses = Map.of(branches, branch => (branch, model.status(branch)))
-      for branch, status in statuses { expect assembly.status(branch) == status }
-      for status in Status.all {
-        expect assembly.branches_with(status) == reached.filter(name => statuses[name] == status)
-      }
-    }
+    follow_steps(edit assembly, edit model, sketch, steps)
   })
+}
+
+fn all_places(assembly: Assembly, model: Model) -> List<List<Place>> {
+  model.wires.map(wire => assembly.place(wire.name))
+}
+
+// The model is never restarted.
+test "restarts between any reports change no job, status or place" (
+  sketch: Sketch,
+  shifts: [List<Step>; 3],
+) {
+  var model = Model { wires: sketch.board().wires.values() }
+  var saved = layup.assemble(sketch.board(), signal_station, (edit assembly) => {
+    (assembly.bookmark(), all_places(assembly, model))
+  })
+
+  for steps in shifts {
+    (bookmark, places) = saved
+    asked_before = Serials.reserve.calls.size
+    saved = layup.carry_on(sketch.board(), bookmark, numbered_job, (edit assembly) => {
+      asked = Serials.reserve.calls[asked_before..].map(call => call.args.branch)
+      expect asked == model.branches_with(:waiting)
+      expect all_places(assembly, model) == places
+      expect_as_modeled(assembly, model, sketch)
+
+      follow_steps(edit assembly, edit model, sketch, steps)
+      (assembly.bookmark(), all_places(assembly, model))
+    })
+  }
 }

@@ -1,18 +1,8 @@
-import layup { Assembly, Board, Job }
+import layup { Assembly, Board }
 import ./boards { door, names }
-import ./station { FakeStation, Station, signal_station }
+import ./station { FakeStation, Serials, Station, numbered_job, signal_station }
 
 with Station = FakeStation {}
-
-// Numbers a label when its job is asked for.
-port Serials {
-  reserve(branch: Text)
-}
-
-fn numbered_job(branch: Str) -> Job {
-  Serials.reserve(branch)
-  signal_station(branch)
-}
 
 const door_branches: List<Text> = ["trunk", "mirror", "panel", "switch", "latch"]
 

@@ -12,3 +12,13 @@ pub FakeStation is Station {
 }
 
 pub fn signal_station(branch: Str) -> Job { () => Station.tape(branch) }
+
+// Numbers a label when its job is asked for.
+pub port Serials {
+  reserve(branch: Text)
+}
+
+pub fn numbered_job(branch: Str) -> Job {
+  Serials.reserve(branch)
+  signal_station(branch)
+}
