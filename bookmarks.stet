@@ -3,7 +3,7 @@
 import crc
 import json { Json }
 import ./board { Board, Plan }
-import ./progress { Progress }
+import ./progress { Progress, settled_by_down_and_flagged }
 
 pub type BookmarkError = not_a_bookmark | another_board
 
@@ -36,6 +36,8 @@ pub fn write(formboard: Board, progress: Progress) -> Text {
 }
 
 pub fn restore(formboard: Board, text: Str) -> Progress fails BookmarkError {
+  claim if succeeds { identical(result.wires, formboard.wires) }
+
   Saved { bookmark, checksum } = json.decode_saved<Saved>(text) catch _ { fail :not_a_bookmark }
   if checksum != checksum_of(bookmark) { fail :not_a_bookmark }
   if bookmark.board != formboard.plan() { fail :another_board }
@@ -47,3 +49,26 @@ pub fn restore(formboard: Board, text: Str) -> Progress fails BookmarkError {
 }
 
 fn checksum_of(bookmark: Bookmark) -> u32 { crc.crc32(0, json.encode(bookmark)) }
+
+pub proof fn reads_back(formboard: Board, progress: Progress) {
+  require identical(progress.wires, formboard.wires)
+  claim restore(formboard, write(formboard, progress)).is_like(progress)
+
+  spec down = progress.down.keys()
+  spec flagged = progress.branches_with(:needs_retaping)
+  prove progress.is_at(down, flagged)
+  prove every wire in down { formboard.wires.has(wire) }
+  prove every branch in flagged { progress.has_wires(branch) }
+  prove Progress.restored(formboard.wires, down, flagged) succeeds
+  settled_by_down_and_flagged(
+    Progress.restored(formboard.wires, down, flagged),
+    progress,
+    down,
+    flagged,
+  )
+}
+
+pub proof fn other_plan_is_refused(formboard: Board, progress: Progress, other: Board) {
+  require other.plan() != formboard.plan()
+  claim restore(other, write(formboard, progress)) fails :another_board
+}

@@ -22,10 +22,14 @@ pub fn Places.new(formboard: Board) -> Places {
 // Starts with these wires down.
 pub fn Places.restored(formboard: Board, down: Set<Text>) -> Places {
   from formboard
+  claim identical(result.board, formboard) and result.follows(down)
 
   var places = Places.new(formboard)
-  for name, _ in formboard.wires {
-    if down.has(name) { places.mark(name, is_down: true) }
+  for number in 0..formboard.wires.size {
+    invariant identical(places.board, formboard) and places.follows_up_to(number, down)
+
+    name = formboard.wires.key_at(number)
+    if down.has(name) { places.lanes.mark(number, is_down: true) }
   }
 
   places
@@ -39,6 +43,16 @@ pub spec fn Places.follows(self, down: Set<Text>) -> Bool {
     every at, number in numbers {
       number < @board.wires.size
         and @lanes.is_down(lane, at) == down.has(@board.wires.key_at(number))
+    }
+  }
+}
+
+// The same, but with the wires from this number on still marked as up.
+spec fn Places.follows_up_to(self, end: Int, down: Set<Text>) -> Bool {
+  every lane, numbers in @lanes.wires {
+    every at, number in numbers {
+      number < @board.wires.size
+        and @lanes.is_down(lane, at) == (number < end and down.has(@board.wires.key_at(number)))
     }
   }
 }
@@ -111,4 +125,11 @@ spec fn is_down_on_left(
   down.has(other)
     and runs_through(formboard.wires, other, branch)
     and formboard.lies_left(branch, other, wire)
+}
+
+// The board and the wires that are down settle a wire's place in a branch.
+pub proof fn only_one_place(a: Place, b: Place, wire: Str, formboard: Board, down: Set<Text>) {
+  require a.branch == b.branch
+  require is_place(a, wire, formboard, down), is_place(b, wire, formboard, down)
+  claim a == b
 }

@@ -34,6 +34,7 @@ pub type Progress {
   claim every _, wire in @wires {
     every branch in wire.route { @bundles.has(branch) }
   }
+  claim every wire in @down { @wires.has(wire) }
   claim every branch, _ in @bundles { @has_wires(branch) }
   claim every branch, bundle in @bundles {
     every wire: Size {
@@ -77,11 +78,30 @@ pub fn Progress.new(wires: Map<Text, Wire>) -> Progress {
 // Picks up earlier work, in which these wires were down and these branches were flagged.
 pub fn Progress.restored(wires: Map<Text, Wire>, down: [Text], flagged: [Text]) -> Progress
     fails ReportError {
-  var progress = Progress.new(wires)
+  claim succeeds
+    == ((every wire in down { wires.has(wire) }) and every branch in flagged {
+      any _, wire in wires { wire.route.has(branch) }
+    })
 
-  // A branch that these complete has had its job already.
-  for wire in down { _ = progress.lay(wire) }
-  for branch in flagged { progress.flag(branch) }
+  claim if succeeds {
+    identical(result.wires, wires) and result.is_at(down, flagged)
+  }
+
+  var progress = Progress.new(wires)
+  for done, wire in down {
+    invariant identical(progress.wires, wires) and progress.is_at(down[..done], [])
+    invariant every laid in down[..done] { wires.has(laid) }
+
+    // A branch that this completes has had its job already.
+    _ = progress.lay(wire)
+  }
+
+  for done, branch in flagged {
+    invariant identical(progress.wires, wires) and progress.is_at(down, flagged[..done])
+
+    progress.flag(branch)
+  }
+
   progress
 }
 
@@ -173,6 +193,14 @@ pub fn Progress.branches_with(self, status: Status) -> List<Text> {
 }
 
 fn Progress.flag(edit self, branch: Str) fails ReportError {
+  claim succeeds == @has_wires(branch)
+  claim if succeeds { @status(branch) == :needs_retaping }
+  claim every other: Text {
+    other == branch or @status(other) == (old self).status(other)
+  }
+
+  claim identical(@wires, old @wires) and identical(@down, old @down)
+
   edit bundle = @bundles.get(branch) else fail :no_bundle(branch)
   bundle.status = :needs_retaping
 }
@@ -208,6 +236,18 @@ fn remove_missing(edit bundles: Map<Text, Bundle>, wire: Size, route: [Text]) ->
   }
 
   due
+}
+
+// Whether just these wires are down, and just these branches are flagged.
+pub spec fn Progress.is_at(self, down: [Text], flagged: [Text]) -> Bool {
+  (every wire: Text { @down.has(wire) == down.has(wire) })
+    and every branch: Text { (@status(branch) == :needs_retaping) == flagged.has(branch) }
+}
+
+// Whether the same wires are down, and each branch has the same status.
+pub spec fn Progress.is_like(self, other: Progress) -> Bool {
+  (every wire: Text { @down.has(wire) == other.down.has(wire) })
+    and every branch: Text { @status(branch) == other.status(branch) }
 }
 
 // Whether every wire that runs through a branch is down.
@@ -287,6 +327,17 @@ spec fn lost_missing(
 pub proof fn status_is_never_wrong(progress: Progress, branch: Str) {
   claim if progress.status(branch) == :taped { progress.is_complete(branch) }
   claim if progress.status(branch) == :waiting { not progress.is_complete(branch) }
+}
+
+// A branch that isn't flagged is taped just when its wires are all down.
+pub proof fn settled_by_down_and_flagged(a: Progress, b: Progress, down: [Text], flagged: [Text]) {
+  require identical(a.wires, b.wires), a.is_at(down, flagged), b.is_at(down, flagged)
+  claim a.is_like(b)
+
+  prove every branch: Text { a.status(branch) == b.status(branch) } by {
+    status_is_never_wrong(a, branch)
+    status_is_never_wrong(b, branch)
+  }
 }
 
 proof fn complete_when_none_missing(progress: Progress) {
