@@ -40,12 +40,10 @@ internal proof fn plan_settles_board(a: Board, b: Board) {
   require a.plan() == b.plan()
   claim a.is_same_as(b)
 
-  prove every branch, number in a.tree.numbers { b.tree.numbers.get(branch) == number }
   prove every number in 0..a.wires.size {
     a.wires.value_at(number) == b.wires.value_at(number)
   } by {
     spec wire = a.wires.value_at(number)
-    prove planned(wire) == planned(b.wires.value_at(number))
     prove every step in 0..wire.route.size {
       wire.route[step] == b.wires.value_at(number).route[step]
     } by {

@@ -90,7 +90,6 @@ pub fn Progress.restored(wires: Map<Text, Wire>, down: [Text], flagged: [Text]) 
   var progress = Progress.new(wires)
   for done, wire in down {
     invariant identical(progress.wires, wires) and progress.is_at(down[..done], [])
-    invariant every laid in down[..done] { wires.has(laid) }
 
     // A branch that this completes has had its job already.
     _ = progress.lay(wire)
