@@ -3,7 +3,7 @@
 A Stet package for building wire harnesses on a formboard. It works out an order to lay the wires
 in so that none has to cross another to reach its exit, says where each one lies, and lists the
 crossings that jumpers force. It also holds a taping job for each branch, and runs that job when the
-branch's last wire is reported down.
+branch's last wire is reported down. A bookmark lets the work carry on after a restart.
 
 Add it to your project with `stet add PATH/TO/layup shop/layup`. To call `lay`, write
 `may use tasks` below its entry in your package.stet. It needs no other grant.
@@ -120,19 +120,75 @@ branch that has wires, and then `work`, which gets an `Assembly` to report to.
 | `assembly.mark_retaped(branch)` | Clears a branch's flag. All of its wires have to be down. |
 | `assembly.status(branch)` | Returns `:waiting`, `:taped` or `:needs_retaping`, or none if no wire runs through such a branch. |
 | `assembly.branches_with(status)` | Lists the branches that have that status. |
+| `assembly.bookmark()` | Returns text to carry on from after a restart. It changes nothing. |
 
 Here a jumper counts as a wire of each branch on its route, and is laid and pulled whole. Wires may
 be laid in any order, so ask for the place of a jumper, or of a wire that's out of turn.
 
 A report or a `place` that's refused fails with a `ReportError`, and changes nothing. A job can use
 your ports and wait. It can't fail and is never run again, so it has to deal with a jammed printer
-itself. An assembly is only kept in memory, and a new one starts with no wires down.
+itself. An assembly is only kept in memory, and `assemble` starts with no wires down.
 
 If your task is canceled or its time limit passes, the jobs that are due get 5 s more between them,
 which is the most that Stet lets a package add. Your own cleanups share that time. After it, the
 jobs are still called and their branches show as taped, but their waits, saves and sends fail. So
 wrap a job that may need longer in `tasks.uncanceled`. A `tasks.within` around `lay` returns
 `:cut_short` if the interruption came before the jobs had ended, even if they then finished.
+
+## Carrying on after a restart
+
+Save the text from `assembly.bookmark()`. After a restart, build the board again by the same calls,
+and call `layup.carry_on(board, bookmark, job_for, work)` in place of `assemble`. This program,
+demo/shifts.stet, lays the wires that are named on its command line:
+
+```stet
+import io
+import shop/layup { Assembly, Board, Job }
+
+const bookmark_file: Path = "harness.bookmark"
+
+fn print_label(branch: Str) -> Job { () => Console.print("label: {branch}") }
+
+fn report_wires(edit assembly: Assembly) {
+  for wire in Env.args() {
+    assembly.lay(wire)
+    io.save(bookmark_file, assembly.bookmark())
+  }
+}
+
+fn main() {
+  var board = Board.new("trunk")
+  board.add_branch("dash", parent: "trunk")
+  board.add_wire("radio", ["trunk", "dash"], :left)
+  board.add_wire("horn", ["trunk"], :right)
+
+  if io.exists(bookmark_file) {
+    layup.carry_on(board, io.read_text(bookmark_file), print_label, report_wires)
+  } else {
+    layup.assemble(board, print_label, report_wires)
+  }
+}
+```
+
+Run with `radio`, it prints the label of dash. Run again with `radio horn`, it prints only trunk's.
+
+The same wires and jumpers are down, and each branch has the status that it had. So **a branch that
+was flagged for retaping is still flagged**, even if its wires are all down. Any other branch with
+wires is taped if they're all down, and waiting if not. `job_for` is only asked for the jobs of the
+waiting branches, and none runs until a `lay` completes its branch.
+
+`carry_on` fails with a `BookmarkError` before it asks for a job or calls `work`. That's
+`:not_a_bookmark` for text that isn't a whole bookmark, and `:another_board` if the board differs in
+any branch, wire or jumper. A checksum catches text that was damaged, but not a forgery.
+
+**A bookmark knows only what was reported before it was taken, and nothing stops you from using an
+old one.** Later reports are lost: a job that ran since will run again, a wire that was pulled since
+counts as down, and a flag that was raised since is gone. So save one after every report, including
+`pull` and `mark_retaped`. Even then, a restart between a `lay` and its save repeats that `lay`'s
+jobs. A bookmark doesn't say which harness it's from either, so remove it before you start the next
+one on that board.
+
+Each bookmark describes the whole board, in about 100 bytes for each wire if names are short.
 
 ## What's proved
 
@@ -180,14 +236,26 @@ Taping, where wires include jumpers:
 - A refused report gives the right `ReportError`, and the wire that `wire_missing` names really is
   missing from that branch.
 
+Bookmarks:
+
+- A bookmark is accepted on its own board, whatever the names are. `carry_on` then calls `work`
+  once, with the same wires down, the same status for each branch and the same place for each wire.
+  The rules for `lay`, `pull`, `mark_retaped` and the questions hold from there as they did before.
+- Taking a bookmark runs no job, and neither does carrying on from one.
+- `carry_on` asks `job_for` exactly once for each branch that was waiting, and for no other.
+- A bookmark is refused as `:another_board` on a board that differs in any branch, wire or jumper.
+- Whatever the text is, a refusal asks for no job and doesn't call `work`.
+
 A refused call changes nothing, and no lookup or arithmetic in the package can panic.
 
 ### Where the proofs stop
 
 - They're about calls that return. Your job, `job_for` or `work` may still panic or wait forever,
   and then the jobs that were due after it don't run.
-- The rules about `assemble` are proved for any board, but with the stand-ins for `job_for` and
-  `work` that are in proved.stet.
+- The rules about `assemble` and `carry_on` are proved for any board, but with the stand-ins for
+  `job_for` and `work` that are in proved.stet.
+- A restart is proved from the moment that its bookmark was taken, with the text unchanged. Saving
+  it, and using the latest one, are up to you.
 - The proofs count the calls of `Jobs.run`, which is proved to call a job once through `call_once`.
   No code outside jobs.stet can reach a job. If a change to that file also called one directly, or
   handed one out, no proof would notice.
@@ -204,9 +272,13 @@ A refused call changes nothing, and no lookup or arithmetic in the package can p
   along the way are listed as crossing.
 - That due jobs get 5 s more after a cancel or a time limit, and that the caller is told of it. The
   proofs only say that a job is called, and not that it has time to do its work.
+- That text which is cut short, damaged or no bookmark at all is refused as `:not_a_bookmark`.
+- That a bookmark works in another run, on a board that's built again by the same calls, and that a
+  failure of `work` passes through `carry_on`.
 - That harnesses built at the same time don't affect each other.
 - That a program which copies an assembly, and so could run a job twice, doesn't compile.
 - That another project can import the package with just the one grant.
 
-The tests also compare the package with plain models on generated boards and reports. They build one
-harness of 200,000 wires, and ask every place on one of 20,000, a third of them jumpers.
+The tests also compare the package with plain models on generated boards, reports and restarts. They
+build one harness of 200,000 wires. On boards of 20,000, a third of them jumpers, they ask every
+place, and restart halfway.
