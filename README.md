@@ -171,6 +171,7 @@ fn main() {
 ```
 
 Run with `radio`, it prints the label of dash. Run again with `radio horn`, it prints only trunk's.
+The package touches no file itself, but your program's limits may need `may edit harness.bookmark`.
 
 The same wires and jumpers are down, and each branch has the status that it had. So **a branch that
 was flagged for retaping is still flagged**, even if its wires are all down. Any other branch with
