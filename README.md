@@ -193,32 +193,32 @@ Each bookmark describes the whole board, in about 100 bytes for each wire if nam
 
 ## What's proved
 
-The board and its order:
+The board and its order, where an ordinary wire is one that isn't a jumper:
 
 - A new board has only its trunk. A branch is accepted exactly when its name is new and its parent
   is on the board, and it becomes that parent's rightmost fork.
-- A wire is accepted exactly when its name is new and its route joins up, so every such board has
-  an order.
+- An ordinary wire is accepted exactly when its name is new and its route joins up, going outward.
 - A jumper is accepted exactly when its name is new and its ends are on two branches of the board,
   and otherwise gets the first `JumperError` that applies. Its route leads in from its first end to
   the meeting branch, and out to its second.
-- The laying order has each of the board's wires and jumpers exactly once. Ordinary wires that share
-  an exit stay in the order that they were added. Jumpers come last, in the order that they were
-  added.
+- Every board has a laying order, with each wire and jumper in it exactly once. Ordinary wires that
+  share an exit stay in the order that they were added. Jumpers come last, in the order that they
+  were added.
 - Within every branch, no two ordinary wires in the order cross at an exit or a fork, and none lies
   between another and its exit unless it leaves there too.
 
 Layouts, crossings and places:
 
-- A branch's layout has just the wires and jumpers that run through it, each once, sorted as above.
-  No two of them cross at that branch's exits or forks.
-- `crossings` lists just the wires and jumpers that the rule above gives, each once, in laying
-  order.
+- A branch's layout has just the wires and jumpers that run through it, each once, sorted as
+  [Jumpers](#jumpers) says. No two of them cross at that branch's exits or forks. A jumper isn't in
+  the layout of its meeting branch, so it can still cross others where it turns.
+- `crossings` lists just those that cross by the rule in [Jumpers](#jumpers), each once, in laying
+  order. It isn't proved that this rule finds every crossing on a real board.
 - For each branch of a route, in order, `place` names the nearest wire on the left in the layout
   that's down, or none if there isn't one.
 - After any run of lays, pulls and retapings, wires that were put in the places given lie as in the
   layout, without those that are up.
-- All three questions are refused exactly when the name is unknown.
+- `layout`, `crossings` and `place` are refused exactly when the name is unknown.
 
 Taping, where wires include jumpers:
 
@@ -227,7 +227,8 @@ Taping, where wires include jumpers:
   It calls `work` once, and fails if that does.
 - `lay` runs a branch's job exactly when the branch was waiting and all of its wires are now down.
   Over any run of lays, pulls and retapings, the job runs once if that happens, and otherwise never.
-- Laying the wires in the laying order is never refused, and runs every job exactly once.
+  That it's the job which `job_for` gave for that branch is only tested.
+- On a new assembly, following the laying order is never refused, and runs every job exactly once.
 - A branch has a status exactly when it has wires. It never shows as taped while one of them is up,
   or as waiting once they're all down. `branches_with` lists just the branches that have the status,
   each once.
@@ -239,9 +240,10 @@ Taping, where wires include jumpers:
 
 Bookmarks:
 
-- A bookmark is accepted on its own board, whatever the names are. `carry_on` then calls `work`
-  once, with the same wires down, the same status for each branch and the same place for each wire.
-  The rules for `lay`, `pull`, `mark_retaped` and the questions hold from there as they did before.
+- A bookmark is accepted on the board that it was taken on, whatever the names are. That it also
+  works in another run, on a board that's built again by the same calls, is only tested.
+- `carry_on` then calls `work` once, with the same wires down, the same status for each branch and
+  the same place for each wire. The rules above for places and taping go on holding from there.
 - Taking a bookmark runs no job, and neither does carrying on from one.
 - `carry_on` asks `job_for` exactly once for each branch that was waiting, and for no other.
 - A bookmark is refused as `:another_board` on a board that differs in any branch, wire or jumper.
@@ -251,31 +253,30 @@ A refused call changes nothing, and no lookup or arithmetic in the package can p
 
 ### Where the proofs stop
 
-- They're about calls that return. Your job, `job_for` or `work` may still panic or wait forever,
-  and then the jobs that were due after it don't run.
-- The rules about `assemble` and `carry_on` are proved for any board, but with the stand-ins for
-  `job_for` and `work` that are in proved.stet.
+- The proofs are about calls that return. Your job, `job_for` or `work` may still panic or wait
+  forever, and then the jobs that were due after it don't run.
+- "Runs a job" means that the job is called, and not that it finishes its work. One that runs out of
+  time still leaves its branch shown as taped.
+- The rules about `assemble` and `carry_on` are proved for any board, but with simple examples of
+  `job_for` and `work` in place of yours. Those are in proved.stet.
 - A restart is proved from the moment that its bookmark was taken, with the text unchanged. Saving
-  it, and using the latest one, are up to you.
-- The proofs count the calls of `Jobs.run`, which is proved to call a job once through `call_once`.
-  No code outside jobs.stet can reach a job. If a change to that file also called one directly, or
-  handed one out, no proof would notice.
-- No wires cross within a branch if they're put in their places. Nothing checks that they are.
-- They're about where wires leave a branch, going outward. An ordinary wire that starts partway out
-  may start in the middle of a bundle, so enter one that has a connector there as a jumper.
+  it, and using the latest one, are up to you. A job that ran after that moment will run again.
+- The package can't see the real board, so nothing checks that a wire was put in its place.
+- The rules about crossing cover where wires leave a branch, going outward. An ordinary wire that
+  starts partway out may start in the middle of a bundle, so enter one that has a connector there as
+  a jumper.
+- If you change jobs.stet: the proofs count only the jobs that are called through `Jobs.run`. They
+  wouldn't notice new code in that file that called a job directly, or handed one out.
 
-### What's only tested
+### What else is only tested
 
-- That the job which runs for a branch is the one that `job_for` gave for it.
 - The order of jobs that are due together, of the calls of `job_for`, and of `branches_with`.
 - Which `BoardError` a refusal gives, and the text of every error.
 - That wires keep their order from a branch into its fork, and that two jumpers which swap sides
   along the way are listed as crossing.
-- That due jobs get 5 s more after a cancel or a time limit, and that the caller is told of it. The
-  proofs only say that a job is called, and not that it has time to do its work.
+- That due jobs get 5 s more after a cancel or a time limit, and that the caller is told of it.
 - That text which is cut short, damaged or no bookmark at all is refused as `:not_a_bookmark`.
-- That a bookmark works in another run, on a board that's built again by the same calls, and that a
-  failure of `work` passes through `carry_on`.
+- That a failure of `work` passes through `carry_on`.
 - That harnesses built at the same time don't affect each other.
 - That a program which copies an assembly, and so could run a job twice, doesn't compile.
 - That another project can import the package with just the one grant.
