@@ -7,16 +7,41 @@ trap 'rm -rf "$station"' EXIT
 stet build demo/shifts.stet --dev -o "$station/shifts"
 cd "$station"
 
-[ "$(./shifts radio)" = 'label: dash' ]
-[ "$(./shifts radio horn)" = 'label: trunk' ]
-printed=$(./shifts radio horn)
-[ -z "$printed" ]
+wrong() {
+  echo "$1" >&2
+  exit 1
+}
+
+# A run with these wires has to succeed, and print just the labels of these branches.
+prints() {
+  printed=$(./shifts $1) || wrong "the run with $1 failed"
+  expected=$(for branch in $2; do echo "label: $branch"; done)
+  [ "$printed" = "$expected" ] || wrong "the run with $1 printed '$printed', not '$expected'"
+}
+
+# A run with these wires has to fail, and give this reason.
+fails() {
+  code=0
+  ./shifts $1 2> reason || code=$?
+  [ "$code" -eq 1 ] || wrong "the run with $1 exited with $code"
+  grep -qF "$2" reason || wrong "the run with $1 said '$(cat reason)', not '$2'"
+}
+
+prints radio dash
+prints 'radio horn' trunk
+prints 'radio horn' ''
 
 head -c 100 harness.bookmark > part
 mv part harness.bookmark
-if report=$(./shifts radio 2>&1); then
-  echo "part of a bookmark was accepted"
-  exit 1
-fi
+fails radio "this text isn't a whole bookmark"
 
-echo "$report" | grep "this text isn't a whole bookmark"
+# A label that couldn't be written is still due.
+rm harness.bookmark
+./shifts radio > /dev/full 2> reason && wrong 'a full disk went unnoticed'
+[ -s reason ] || wrong 'a full disk went unmentioned'
+prints 'radio horn' 'dash trunk'
+
+# The reports before it stay saved.
+rm harness.bookmark
+./shifts horn radio > /dev/full 2> reason && wrong 'a full disk went unnoticed'
+prints radio 'trunk dash'
