@@ -1,0 +1,102 @@
+import json { Json }
+import system { FakeDisk, FakeEnv, FakeLog, Stdout }
+
+// The example's board, on paper.
+table Wire | route: [Str] {
+  radio    | ["trunk", "dash"]
+  horn     | ["trunk"]
+}
+
+fn names(wires: [Wire]) -> List<Text> { wires.map(wire => copy wire.name) }
+
+// Returns the labels that are due as a wire is laid among those that are down.
+fn labels_due(down: [Wire], wire: Wire) -> List<Text> {
+  if down.has(wire) { return [] }
+  still_up = Wire.all.filter(other => other != wire and not down.has(other))
+  wire.route
+    .filter(branch => not still_up.any(other => other.route.has(branch)))
+    .map(branch => "label: {branch}")
+}
+
+// Standard output, which loses the label that's tried at a given turn, counting from 0.
+shared type Printer { jam_at: Int? = none, tries: Int = 0, labels: List<Text> = [] }
+
+fn Printer.accept(edit self, line: Str) -> Bool {
+  is_jammed = @jam_at == @tries
+  @tries += 1
+  if not is_jammed { @labels.push(line.trim()) }
+  not is_jammed
+}
+
+Printer is Console {
+  fn print(edit self, t: Str) { _ = @accept(t) }
+
+  fn line(edit self, l: LogLine) { _ = @accept("{l}") }
+}
+
+Printer is Stdout {
+  fn write(edit self, data: [u8]) { _ = @accept(data.utf8_lossy()) }
+
+  fn flush(self) -> Stdout.flush {
+    if @labels.size == @tries { :done } else { :failed(:full) }
+  }
+
+  fn write_unbuffered(edit self, data: [u8], _more_ms: Int) -> Stdout.write_unbuffered {
+    if @accept(data.utf8_lossy()) { :done } else { :failed(:full) }
+  }
+}
+
+with Fs, Disk, FileInfo, FileControl = FakeDisk.new()
+
+data Outcome { exit_code: u8, labels: List<Text> = [], errors: List<Text> = [] }
+
+type Turn = Int where 0 <= it < 2
+
+type Wires = List<Wire> where it.size <= 3
+
+data Run { wires: Wires, jam_at: Turn? = none }
+
+fn Run.perform(self) -> Outcome {
+  var printer = Printer { jam_at: @jam_at }, log = FakeLog.new()
+  env = FakeEnv { arguments: names(@wires) }
+  exit_code = with Console, Stdout = edit printer, Log = edit log, Env = env { main() }
+  Outcome { exit_code, labels: printer.labels, errors: log.lines }
+}
+
+// Returns the wires that the bookmark has down, sorted by name.
+fn saved_wires() -> List<Text> {
+  if not io.exists(bookmark_file) { return [] }
+  json.decode<Saved>(io.read_text(bookmark_file)).bookmark.down.sorted()
+}
+
+data Saved is Json { bookmark: Progress }
+data Progress is Json { down: List<Text> }
+
+// Takes a run's reports on paper. Returns the labels that come out, and whether it succeeds.
+fn Run.on_paper(self, edit down: List<Wire>) -> (List<Text>, Bool) {
+  var labels = List<Text>()
+  for wire in @wires {
+    for label in labels_due(down, wire) {
+      if @jam_at == labels.size { return (labels, false) }
+      labels.push(label)
+    }
+
+    down.push_unique(wire)
+  }
+
+  (labels, true)
+}
+
+type Runs = List<Run> where it.size <= 5
+
+test "a run saves its reports until one loses a label, and then says so and fails" (runs: Runs) {
+  var down = List<Wire>()
+  for run in runs {
+    (labels, is_success) = run.on_paper(edit down)
+    outcome = run.perform()
+    expect saved_wires() == names(down).sorted()
+    expect outcome.labels == labels
+    expect outcome.exit_code == if is_success { 0 } else { 1 }
+    expect outcome.errors.is_empty() == is_success
+  }
+}
