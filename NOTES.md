@@ -18,6 +18,7 @@
 6. A branch that loses a wire after it was taped is flagged, and stays flagged until it's retaped.
 7. After carrying on from a bookmark, the same wires are down, and every wire's place is as it was.
 8. Taking a bookmark runs no job, and neither does carrying on from one.
+9. The restart example never saves a branch as taped whose label couldn't be written.
 
 Rules 4 to 6 hold across a restart too, for what was reported before the bookmark was taken.
 

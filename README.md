@@ -142,16 +142,34 @@ and call `layup.carry_on(board, bookmark, job_for, work)` in place of `assemble`
 demo/shifts.stet, lays the wires that are named on its command line:
 
 ```stet
+import error
 import io
 import shop/layup { Assembly, Board, Job }
 
 const bookmark_file: Path = "harness.bookmark"
 
-fn print_label(branch: Str) -> Job { () => Console.print("label: {branch}") }
+// A job can't fail, so it only queues its label, and the report does the printing.
+shared port DueLabels = LabelQueue { add, take_all }
+
+type LabelQueue { branches: List<Text> = [] }
+
+fn LabelQueue.add(edit self, branch: Str) { @branches.push(branch) }
+
+fn LabelQueue.take_all(edit self) -> List<Text> { replace(edit @branches, []) }
+
+fn queue_label(branch: Str) -> Job { () => DueLabels.add(branch) }
+
+// Unlike Console.print, this fails if the label can't be written.
+fn print_label(branch: Str) {
+  io.write_stdout("label: {branch}\n") catch e {
+    fail error.other("the label of {branch} couldn't be written, so this report wasn't saved: {e}")
+  }
+}
 
 fn report_wires(edit assembly: Assembly) {
   for wire in Env.args() {
     assembly.lay(wire)
+    for branch in DueLabels.take_all() { print_label(branch) }
     io.save(bookmark_file, assembly.bookmark())
   }
 }
@@ -162,16 +180,22 @@ fn main() {
   board.add_wire("radio", ["trunk", "dash"], :left)
   board.add_wire("horn", ["trunk"], :right)
 
-  if io.exists(bookmark_file) {
-    layup.carry_on(board, io.read_text(bookmark_file), print_label, report_wires)
-  } else {
-    layup.assemble(board, print_label, report_wires)
+  with DueLabels = LabelQueue {} {
+    if io.exists(bookmark_file) {
+      layup.carry_on(board, io.read_text(bookmark_file), queue_label, report_wires)
+    } else {
+      layup.assemble(board, queue_label, report_wires)
+    }
   }
 }
 ```
 
 Run with `radio`, it prints the label of dash. Run again with `radio horn`, it prints only trunk's.
 The package touches no file itself, but your program's limits may need `may edit harness.bookmark`.
+
+- **A report is saved only once its labels are written.** If one can't be, the program says so and
+  fails. It saves nothing of that report and takes no later one, but earlier reports stay saved.
+  Reporting that wire again may repeat a label that did come out, which is better than losing one.
 
 The same wires and jumpers are down, and each branch has the status that it had. So **a branch that
 was flagged for retaping is still flagged**, even if its wires are all down. Any other branch with

@@ -1,15 +1,33 @@
 // Reports the wires that are named on the command line, carrying on from the last run if there was
 // one.
+import error
 import io
 import layup { Assembly, Board, Job }
 
 const bookmark_file: Path = "harness.bookmark"
 
-fn print_label(branch: Str) -> Job { () => Console.print("label: {branch}") }
+// A job can't fail, so it only queues its label, and the report does the printing.
+shared port DueLabels = LabelQueue { add, take_all }
+
+type LabelQueue { branches: List<Text> = [] }
+
+fn LabelQueue.add(edit self, branch: Str) { @branches.push(branch) }
+
+fn LabelQueue.take_all(edit self) -> List<Text> { replace(edit @branches, []) }
+
+fn queue_label(branch: Str) -> Job { () => DueLabels.add(branch) }
+
+// Unlike Console.print, this fails if the label can't be written.
+fn print_label(branch: Str) {
+  io.write_stdout("label: {branch}\n") catch e {
+    fail error.other("the label of {branch} couldn't be written, so this report wasn't saved: {e}")
+  }
+}
 
 fn report_wires(edit assembly: Assembly) {
   for wire in Env.args() {
     assembly.lay(wire)
+    for branch in DueLabels.take_all() { print_label(branch) }
     io.save(bookmark_file, assembly.bookmark())
   }
 }
@@ -20,9 +38,11 @@ fn main() {
   board.add_wire("radio", ["trunk", "dash"], :left)
   board.add_wire("horn", ["trunk"], :right)
 
-  if io.exists(bookmark_file) {
-    layup.carry_on(board, io.read_text(bookmark_file), print_label, report_wires)
-  } else {
-    layup.assemble(board, print_label, report_wires)
+  with DueLabels = LabelQueue {} {
+    if io.exists(bookmark_file) {
+      layup.carry_on(board, io.read_text(bookmark_file), queue_label, report_wires)
+    } else {
+      layup.assemble(board, queue_label, report_wires)
+    }
   }
 }

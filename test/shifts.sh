@@ -4,6 +4,11 @@ set -eu
 
 station=$(mktemp -d)
 trap 'rm -rf "$station"' EXIT
+
+# People copy the program from the README, so that has to be the one that's tested.
+sed -n '/^## Carrying on/,/^```$/p' README.md | sed '1,/^```stet$/d; $d' > "$station/shown"
+sed '1,2d; s|^import layup|import shop/layup|' demo/shifts.stet | diff - "$station/shown"
+
 stet build demo/shifts.stet --dev -o "$station/shifts"
 cd "$station"
 
@@ -37,11 +42,10 @@ fails radio "this text isn't a whole bookmark"
 
 # A label that couldn't be written is still due.
 rm harness.bookmark
-./shifts radio > /dev/full 2> reason && wrong 'a full disk went unnoticed'
-[ -s reason ] || wrong 'a full disk went unmentioned'
+fails radio "the label of dash couldn't be written" > /dev/full
 prints 'radio horn' 'dash trunk'
 
 # The reports before it stay saved.
 rm harness.bookmark
-./shifts horn radio > /dev/full 2> reason && wrong 'a full disk went unnoticed'
+fails 'horn radio' 'the disk is full' > /dev/full
 prints radio 'trunk dash'
