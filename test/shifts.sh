@@ -49,3 +49,13 @@ prints 'radio horn' 'dash trunk'
 rm harness.bookmark
 fails 'horn radio' 'the disk is full' > /dev/full
 prints radio 'trunk dash'
+
+# Two runs at once print each label once between them.
+for try in $(seq 100); do
+  rm harness.bookmark
+  ./shifts radio > first &
+  ./shifts horn > second || wrong "the run with horn failed in try $try"
+  wait $! || wrong "the run with radio failed in try $try"
+  printed=$(sort first second | tr '\n' ' ')
+  [ "$printed" = 'label: dash label: trunk ' ] || wrong "try $try printed '$printed'"
+done
