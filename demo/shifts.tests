@@ -1,5 +1,7 @@
 import json { Json }
 import system { FakeDisk, FakeEnv, FakeLog, Stdout }
+import tasks
+import server/scenarios { check_concurrent, read_file, run_command }
 
 // The example's board, on paper.
 table Wire | route: [Str] {
@@ -46,8 +48,6 @@ Printer is Stdout {
   }
 }
 
-with Fs, Disk, FileInfo, FileControl = FakeDisk.new()
-
 data Outcome { exit_code: u8, labels: List<Text> = [], errors: List<Text> = [] }
 
 type Turn = Int where 0 <= it < 2
@@ -63,10 +63,13 @@ fn Run.perform(self) -> Outcome {
   Outcome { exit_code, labels: printer.labels, errors: log.lines }
 }
 
-// Returns the wires that the bookmark has down, sorted by name.
+// Returns the wires that a bookmark has down, sorted by name.
+fn wires_in(bookmark: Str?) -> List<Text> {
+  json.decode<Saved>(bookmark else return []).bookmark.down.sorted()
+}
+
 fn saved_wires() -> List<Text> {
-  if not io.exists(bookmark_file) { return [] }
-  json.decode<Saved>(io.read_text(bookmark_file)).bookmark.down.sorted()
+  if io.exists(bookmark_file) { wires_in(io.read_text(bookmark_file)) } else { [] }
 }
 
 data Saved is Json { bookmark: Progress }
@@ -89,7 +92,8 @@ fn Run.on_paper(self, edit down: List<Wire>) -> (List<Text>, Bool) {
 
 type Runs = List<Run> where it.size <= 5
 
-test "a run saves its reports until one loses a label, and then says so and fails" (runs: Runs) {
+test "a run saves its reports until one loses a label, and then says so and fails" (runs: Runs)
+    with Fs, Disk, FileInfo, FileControl = FakeDisk.new() {
   var down = List<Wire>()
   for run in runs {
     (labels, is_success) = run.on_paper(edit down)
@@ -99,4 +103,32 @@ test "a run saves its reports until one loses a label, and then says so and fail
     expect outcome.exit_code == if is_success { 0 } else { 1 }
     expect outcome.errors.is_empty() == is_success
   }
+}
+
+test "two runs at once act as if one ran after the other" (first: Wires, second: Wires)
+    with scenarios {
+  scenarios.run(main, autostart: false, () => {
+    check_concurrent(names(first).join(" "), names(second).join(" "))
+  })
+}
+
+test "whatever fails among three runs, none loses another's report or keeps a later run out"
+    with scenarios {
+  scenarios.run(main, autostart: false, () => {
+    wires: List<Text> = ["radio", each("radio", "horn"), "horn"]
+    outcomes = simulate(() => tasks.map(wires, wire => run_command(wire)))
+    saved = wires_in(read_file("harness.bookmark"))
+    for at, wire in wires {
+      if outcomes[at].exit_code == 0 { expect saved.has(wire) }
+    }
+
+    var printed = outcomes.map(outcome => outcome.stdout).join("")
+    for wire in names(Wire.all).filter(wire => not saved.has(wire)) {
+      later = run_command(wire)
+      expect later.exit_code == 0
+      printed += later.stdout
+    }
+
+    expect printed.contains("label: dash") and printed.contains("label: trunk")
+  })
 }
