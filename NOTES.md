@@ -19,6 +19,8 @@
 7. After carrying on from a bookmark, the same wires are down, and every wire's place is as it was.
 8. Taking a bookmark runs no job, and neither does carrying on from one.
 9. The restart example never saves a branch as taped whose label couldn't be written.
+10. A wire that a successful run of the example reported is in its bookmark, whatever other runs
+    there were.
 
 Rules 4 to 6 hold across a restart too, for what was reported before the bookmark was taken.
 
@@ -42,3 +44,5 @@ Rules 4 to 6 hold across a restart too, for what was reported before the bookmar
   board. So does one that differs only in a branch with no wires.
 - A damaged bookmark is refused as not being a bookmark, whichever board it's tried on. White space
   around one, such as a final line break, isn't damage.
+- A run of the restart example waits for its turn for as long as it takes. Waiting runs go in no
+  set order.

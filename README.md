@@ -180,6 +180,11 @@ fn main() {
   board.add_wire("radio", ["trunk", "dash"], :left)
   board.add_wire("horn", ["trunk"], :right)
 
+  // Runs take turns. Each save replaces the bookmark's file, so the lock has a file of its own.
+  // If io.lock made that file, no other user could open it.
+  turn = io.open_to_write("harness.lock", durable: false)
+  turn.lock()
+
   with DueLabels = LabelQueue {} {
     if io.exists(bookmark_file) {
       layup.carry_on(board, io.read_text(bookmark_file), queue_label, report_wires)
@@ -191,11 +196,15 @@ fn main() {
 ```
 
 Run with `radio`, it prints the label of dash. Run again with `radio horn`, it prints only trunk's.
-The package touches no file itself, but your program's limits may need `may edit harness.bookmark`.
+The package touches no file itself, but your program's limits may need
+`may edit harness.bookmark, harness.lock`.
 
 - **A report is saved only once its labels are written.** If one can't be, the program says so and
   fails. It saves nothing of that report and takes no later one, but earlier reports stay saved.
   Reporting that wire again may repeat a label that did come out, which is better than losing one.
+- **You have to keep others away from a bookmark, from reading it until your last save.** Otherwise
+  one saves over another's reports. Here runs take turns, by a lock on harness.lock that ends with
+  the run, even if it's killed. Leave that file in place.
 
 The same wires and jumpers are down, and each branch has the status that it had. So **a branch that
 was flagged for retaping is still flagged**, even if its wires are all down. Any other branch with

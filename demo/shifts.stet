@@ -38,6 +38,11 @@ fn main() {
   board.add_wire("radio", ["trunk", "dash"], :left)
   board.add_wire("horn", ["trunk"], :right)
 
+  // Runs take turns. Each save replaces the bookmark's file, so the lock has a file of its own.
+  // If io.lock made that file, no other user could open it.
+  turn = io.open_to_write("harness.lock", durable: false)
+  turn.lock()
+
   with DueLabels = LabelQueue {} {
     if io.exists(bookmark_file) {
       layup.carry_on(board, io.read_text(bookmark_file), queue_label, report_wires)
