@@ -34,7 +34,20 @@ fails() {
 
 prints radio dash
 prints 'radio horn' trunk
-prints 'radio horn' ''
+
+# A finished harness is refused, and the message says how to start the next.
+cp harness.bookmark before
+fails 'radio horn' 'this harness is finished. To start the next, remove harness.bookmark' > output
+[ ! -s output ] || wrong 'a finished harness printed a label'
+cmp before harness.bookmark
+rm harness.bookmark
+prints 'radio horn' 'dash trunk'
+
+# Until then, a wire may be reported again.
+rm harness.bookmark
+prints radio dash
+prints radio ''
+prints 'horn radio' trunk
 
 head -c 100 harness.bookmark > part
 mv part harness.bookmark
