@@ -77,6 +77,8 @@ data Progress is Json { down: List<Text> }
 
 // Takes a run's reports on paper. Returns the labels that come out, and whether it succeeds.
 fn Run.on_paper(self, edit down: List<Wire>) -> (List<Text>, Bool) {
+  if down.size == Wire.all.size { return ([], false) }
+
   var labels = List<Text>()
   for wire in @wires {
     for label in labels_due(down, wire) {
@@ -90,12 +92,19 @@ fn Run.on_paper(self, edit down: List<Wire>) -> (List<Text>, Bool) {
   (labels, true)
 }
 
-type Runs = List<Run> where it.size <= 5
+type Step = run(Run) | next_harness
+type Steps = List<Step> where it.size <= 8
 
-test "a run saves its reports until one loses a label, and then says so and fails" (runs: Runs)
+test "each run prints, saves and fails as it does on paper" (steps: Steps)
     with Fs, Disk, FileInfo, FileControl = FakeDisk.new() {
   var down = List<Wire>()
-  for run in runs {
+  for step in steps {
+    :run(run) = step else {
+      io.remove(bookmark_file)
+      down.clear()
+      continue
+    }
+
     (labels, is_success) = run.on_paper(edit down)
     outcome = run.perform()
     expect saved_wires() == names(down).sorted()
@@ -103,6 +112,26 @@ test "a run saves its reports until one loses a label, and then says so and fail
     expect outcome.exit_code == if is_success { 0 } else { 1 }
     expect outcome.errors.is_empty() == is_success
   }
+}
+
+test "a harness whose wires are all down isn't finished while a branch is flagged"
+    with Fs, Disk, FileInfo, FileControl = FakeDisk.new() {
+  var board = Board.new("trunk")
+  board.add_branch("dash", parent: "trunk")
+  board.add_wire("radio", ["trunk", "dash"], :left)
+  board.add_wire("horn", ["trunk"], :right)
+  layup.assemble(
+    board,
+    _ => () => {},
+    (edit assembly) => {
+      for wire in ["radio", "horn"] { assembly.lay(wire) }
+      assembly.pull("horn")
+      assembly.lay("horn")
+      io.save(bookmark_file, assembly.bookmark())
+    },
+  )
+
+  expect Run { wires: [:horn] }.perform() == Outcome { exit_code: 0 }
 }
 
 test "two runs at once act as if one ran after the other" (first: Wires, second: Wires)
