@@ -46,3 +46,5 @@ Rules 4 to 6 hold across a restart too, for what was reported before the bookmar
   around one, such as a final line break, isn't damage.
 - A run of the restart example waits for its turn for as long as it takes. Waiting runs go in no
   set order.
+- The example refuses a finished harness even if no wire is named. One with a flagged branch isn't
+  finished.

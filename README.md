@@ -166,7 +166,15 @@ fn print_label(branch: Str) {
   }
 }
 
+fn is_finished(assembly: Assembly) -> Bool {
+  assembly.branches_with(:waiting).is_empty() and assembly.branches_with(:needs_retaping).is_empty()
+}
+
 fn report_wires(edit assembly: Assembly) {
+  if is_finished(assembly) {
+    fail error.other("this harness is finished. To start the next, remove harness.bookmark")
+  }
+
   for wire in Env.args() {
     assembly.lay(wire)
     for branch in DueLabels.take_all() { print_label(branch) }
@@ -205,6 +213,8 @@ The package touches no file itself, but your program's limits may need
 - **You have to keep others away from a bookmark, from reading it until your last save.** Otherwise
   one saves over another's reports. Here runs take turns, by a lock on harness.lock that ends with
   the run, even if it's killed. Leave that file in place.
+- **A finished harness is refused.** If every branch is already taped when a run starts, it prints
+  no label, leaves the bookmark as it was, and fails. Remove harness.bookmark to start the next.
 
 The same wires and jumpers are down, and each branch has the status that it had. So **a branch that
 was flagged for retaping is still flagged**, even if its wires are all down. Any other branch with

@@ -24,7 +24,15 @@ fn print_label(branch: Str) {
   }
 }
 
+fn is_finished(assembly: Assembly) -> Bool {
+  assembly.branches_with(:waiting).is_empty() and assembly.branches_with(:needs_retaping).is_empty()
+}
+
 fn report_wires(edit assembly: Assembly) {
+  if is_finished(assembly) {
+    fail error.other("this harness is finished. To start the next, remove harness.bookmark")
+  }
+
   for wire in Env.args() {
     assembly.lay(wire)
     for branch in DueLabels.take_all() { print_label(branch) }
