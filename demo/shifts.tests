@@ -48,6 +48,20 @@ Printer is Stdout {
   }
 }
 
+// Makes each label take a while. Once one has begun, it comes out whatever happens.
+type SlowOutput { print_time: Duration }
+
+SlowOutput is Stdout {
+  forward write, flush
+
+  fn write_unbuffered(self, data: [u8], more_ms: Int) -> Stdout.write_unbuffered {
+    tasks.uncanceled(forever, () => {
+      _ = tasks.sleep(@print_time)
+      Stdout.write_unbuffered(data, more_ms)
+    })
+  }
+}
+
 data Outcome { exit_code: u8, labels: List<Text> = [], errors: List<Text> = [] }
 
 type Turn = Int where 0 <= it < 2
@@ -56,11 +70,23 @@ type Wires = List<Wire> where it.size <= 3
 
 data Run { wires: Wires, jam_at: Turn? = none }
 
-fn Run.perform(self) -> Outcome {
+fn Run.perform(self, print_time: Duration = 0s) -> Outcome {
   var printer = Printer { jam_at: @jam_at }, log = FakeLog.new()
   env = FakeEnv { arguments: names(@wires) }
-  exit_code = with Console, Stdout = edit printer, Log = edit log, Env = env { main() }
+  exit_code = with Console, Stdout = edit printer, Log = edit log, Env = env {
+    with Stdout = SlowOutput { print_time } { main() }
+  }
+
   Outcome { exit_code, labels: printer.labels, errors: log.lines }
+}
+
+type Interruption = time_limit | cancel
+
+fn Run.interrupt(self, how: Interruption, delay: Duration, print_time: Duration) -> Outcome {
+  match how {
+    :time_limit => tasks.limit_waits(delay, () => @perform(print_time))
+    :cancel => tasks.cancel_when(() => @perform(print_time), () => { _ = tasks.sleep(delay) })
+  }
 }
 
 // Returns the wires that a bookmark has down, sorted by name.
@@ -132,6 +158,14 @@ test "a harness whose wires are all down isn't finished while a branch is flagge
   )
 
   expect Run { wires: [:horn] }.perform() == Outcome { exit_code: 0 }
+}
+
+test "a label that comes out after a cancel or a time limit isn't printed again"
+    with Fs, Disk, FileInfo, FileControl = FakeDisk.new() {
+  first = Run { wires: [:radio] }.interrupt(each(Interruption.all), delay: 400ms, print_time: 1s)
+  expect first.labels == ["label: dash"]
+  expect Run { wires: [:radio, :horn] }.perform().labels == ["label: trunk"]
+  expect first.exit_code == 0
 }
 
 test "two runs at once act as if one ran after the other" (first: Wires, second: Wires)
