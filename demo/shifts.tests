@@ -101,14 +101,22 @@ fn saved_wires() -> List<Text> {
 data Saved is Json { bookmark: Progress }
 data Progress is Json { down: List<Text> }
 
-// Takes a run's reports on paper. Returns the labels that come out, and whether it succeeds.
-fn Run.on_paper(self, edit down: List<Wire>) -> (List<Text>, Bool) {
+// Takes a run's reports on paper. Returns the labels that come out, and whether it succeeds. After
+// an interruption no report is begun, and a label only for 5 s more.
+fn Run.on_paper(
+  self,
+  edit down: List<Wire>,
+  delay: Duration = forever,
+  print_time: Duration = 0s,
+) -> (List<Text>, Bool) {
   if down.size == Wire.all.size { return ([], false) }
 
   var labels = List<Text>()
   for wire in @wires {
+    if print_time * labels.size > delay { return (labels, false) }
     for label in labels_due(down, wire) {
-      if @jam_at == labels.size { return (labels, false) }
+      is_late = print_time * labels.size - 5s > delay
+      if is_late or @jam_at == labels.size { return (labels, false) }
       labels.push(label)
     }
 
@@ -116,6 +124,14 @@ fn Run.on_paper(self, edit down: List<Wire>) -> (List<Text>, Bool) {
   }
 
   (labels, true)
+}
+
+fn expect_as_on_paper(outcome: Outcome, paper: (List<Text>, Bool), down: [Wire]) {
+  (labels, is_success) = paper
+  expect saved_wires() == names(down).sorted()
+  expect outcome.labels == labels
+  expect outcome.exit_code == if is_success { 0 } else { 1 }
+  expect outcome.errors.is_empty() == is_success
 }
 
 type Step = run(Run) | next_harness
@@ -131,12 +147,8 @@ test "each run prints, saves and fails as it does on paper" (steps: Steps)
       continue
     }
 
-    (labels, is_success) = run.on_paper(edit down)
-    outcome = run.perform()
-    expect saved_wires() == names(down).sorted()
-    expect outcome.labels == labels
-    expect outcome.exit_code == if is_success { 0 } else { 1 }
-    expect outcome.errors.is_empty() == is_success
+    paper = run.on_paper(edit down)
+    expect_as_on_paper(run.perform(), paper, down)
   }
 }
 
@@ -166,6 +178,17 @@ test "a label that comes out after a cancel or a time limit isn't printed again"
   expect first.labels == ["label: dash"]
   expect Run { wires: [:radio, :horn] }.perform().labels == ["label: trunk"]
   expect first.exit_code == 0
+}
+
+test "whenever a run is interrupted, it saves just the reports whose labels came out"
+    with Fs, Disk, FileInfo, FileControl = FakeDisk.new() {
+  run = Run { wires: List.filled_by(each(1..=3), _ => each(Wire.all)) }
+  how = each(Interruption.all)
+  delay = each(400ms, 1400ms, 6400ms)
+  print_time = each(1s, 5s, 6s)
+  var down = List<Wire>()
+  paper = run.on_paper(edit down, delay, print_time)
+  expect_as_on_paper(run.interrupt(how, delay, print_time), paper, down)
 }
 
 test "two runs at once act as if one ran after the other" (first: Wires, second: Wires)
