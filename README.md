@@ -145,6 +145,7 @@ demo/shifts.stet, lays the wires that are named on its command line:
 import error
 import io
 import shop/layup { Assembly, Board, Job }
+import tasks
 
 const bookmark_file: Path = "harness.bookmark"
 
@@ -166,6 +167,14 @@ fn print_label(branch: Str) {
   }
 }
 
+fn report(edit assembly: Assembly, wire: Str) {
+  assembly.lay(wire)
+  as_cleanup(() => for branch in DueLabels.take_all() { print_label(branch) })
+
+  // After a cancel or a time limit, the labels may have used all 5 s that cleanups get.
+  tasks.uncanceled(forever, () => io.save(bookmark_file, assembly.bookmark()))
+}
+
 fn is_finished(assembly: Assembly) -> Bool {
   assembly.branches_with(:waiting).is_empty() and assembly.branches_with(:needs_retaping).is_empty()
 }
@@ -176,9 +185,8 @@ fn report_wires(edit assembly: Assembly) {
   }
 
   for wire in Env.args() {
-    assembly.lay(wire)
-    for branch in DueLabels.take_all() { print_label(branch) }
-    io.save(bookmark_file, assembly.bookmark())
+    if tasks.is_canceled() { fail error.other("stopped before {wire} was reported") }
+    report(edit assembly, wire)
   }
 }
 
@@ -215,6 +223,10 @@ The package touches no file itself, but your program's limits may need
   the run, even if it's killed. Leave that file in place.
 - **A finished harness is refused.** If every branch is already taped when a run starts, it prints
   no label, leaves the bookmark as it was, and fails. Remove harness.bookmark to start the next.
+- **A report whose labels came out is saved,** even if the work was canceled or its time limit passed
+  meanwhile. Its labels get 5 s more between them, and its save as long as it takes. If any wires are
+  left, the run then fails without reporting them. A crash between a label and its save may still
+  repeat that label.
 
 The same wires and jumpers are down, and each branch has the status that it had. So **a branch that
 was flagged for retaping is still flagged**, even if its wires are all down. Any other branch with

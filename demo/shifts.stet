@@ -3,6 +3,7 @@
 import error
 import io
 import layup { Assembly, Board, Job }
+import tasks
 
 const bookmark_file: Path = "harness.bookmark"
 
@@ -24,6 +25,14 @@ fn print_label(branch: Str) {
   }
 }
 
+fn report(edit assembly: Assembly, wire: Str) {
+  assembly.lay(wire)
+  as_cleanup(() => for branch in DueLabels.take_all() { print_label(branch) })
+
+  // After a cancel or a time limit, the labels may have used all 5 s that cleanups get.
+  tasks.uncanceled(forever, () => io.save(bookmark_file, assembly.bookmark()))
+}
+
 fn is_finished(assembly: Assembly) -> Bool {
   assembly.branches_with(:waiting).is_empty() and assembly.branches_with(:needs_retaping).is_empty()
 }
@@ -34,9 +43,8 @@ fn report_wires(edit assembly: Assembly) {
   }
 
   for wire in Env.args() {
-    assembly.lay(wire)
-    for branch in DueLabels.take_all() { print_label(branch) }
-    io.save(bookmark_file, assembly.bookmark())
+    if tasks.is_canceled() { fail error.other("stopped before {wire} was reported") }
+    report(edit assembly, wire)
   }
 }
 
