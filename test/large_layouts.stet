@@ -1,14 +1,15 @@
-// Gets the layouts of all 20,100 branches of a board, which has to take seconds at most.
+// Gets all the layouts of large boards of several shapes, which has to take seconds at most.
 import layup { Board, End }
 
 const spine_length = 100
 const wire_count = 20_000
+const branch_count = 200_000
 const time_allowed = 10s
 
 data TooSlow {}
 
 // Each wire has a spur of its own off the spine, and a third of them are jumpers.
-fn large_board() -> Board {
+fn spine_with_spurs() -> Board {
   spine = List.filled_by(spine_length, n => "spine {n}")
   var board = Board.new(spine[0])
   for n in 1..spine_length { board.add_branch(spine[n], parent: spine[n - 1]) }
@@ -45,7 +46,8 @@ fn has_start(layout: [Text], size: Int, start: [Text]) -> Bool {
 
 fn is_spine_right() -> Bool {
   spurs = List.filled_by(wire_count, n => "spur {n}")
-  layouts = timed_layouts(large_board(), List.filled_by(spine_length, n => "spine {n}") + spurs)
+  layouts =
+    timed_layouts(spine_with_spurs(), List.filled_by(spine_length, n => "spine {n}") + spurs)
   layouts.size == spine_length + wire_count
     and List.filled_by(wire_count, n => layouts["spur {n}"] == ["{n}"]).all(is_right => is_right)
     and has_start(layouts["spine 0"], 13_333, ["199", "299", "499"])
@@ -53,8 +55,31 @@ fn is_spine_right() -> Bool {
     and has_start(layouts["spine 99"], 200, ["99", "199", "299"])
 }
 
+// One wire runs the whole length, so work on its route for each of its branches would be too slow.
+fn is_chain_right() -> Bool {
+  chain = List.filled_by(branch_count, n => "link {n}")
+  var board = Board.new(chain[0])
+  for n in 1..branch_count { board.add_branch(chain[n], parent: chain[n - 1]) }
+  board.add_wire("long", chain, :left)
+  layouts = timed_layouts(board, chain)
+  layouts.keys() == chain and layouts.all((_, layout) => layout == ["long"])
+}
+
+// The trunk has every wire, and its forks have none.
+fn is_fan_right() -> Bool {
+  forks = List.filled_by(branch_count, n => "fork {n}")
+  wires = List.filled_by(wire_count, n => "{n}")
+  var board = Board.new("trunk")
+  for fork in forks { board.add_branch(fork, parent: "trunk") }
+  for wire in wires { board.add_wire(wire, ["trunk"], :left) }
+  layouts = timed_layouts(board, ["trunk"] + forks)
+  layouts["trunk"] == wires and forks.all(fork => layouts[fork].is_empty())
+}
+
 fn main() -> u8 {
-  is_right = is_spine_right()
-  Console.print("layouts are right: {is_right}")
-  if is_right { 0 } else { 1 }
+  spine = is_spine_right() catch _ { false }
+  chain = is_chain_right() catch _ { false }
+  fan = is_fan_right() catch _ { false }
+  Console.print("layouts are right and in time: spine {spine}, chain {chain}, fan {fan}")
+  if spine and chain and fan { 0 } else { 1 }
 }
