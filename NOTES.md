@@ -21,6 +21,7 @@
 9. The restart example never saves a branch as taped whose label couldn't be written.
 10. A wire that a successful run of the example reported is in its bookmark, whatever other runs
     there were.
+11. A branch has the same layout however it's asked for.
 
 Rules 4 to 6 hold across a restart too, for what was reported before the bookmark was taken.
 

@@ -73,6 +73,7 @@ channel, make that two branches.
 | `board.add_jumper(name, first, second)` | Adds a jumper between two exits, each an `End { branch, side }`. |
 | `board.laying_order()` | Returns the wires in the order to lay them, with the jumpers last. |
 | `board.layout(branch)` | Returns a branch's wires and jumpers from left to right. |
+| `board.layouts()` | Returns a map from each branch to the names in its layout. |
 | `board.crossings(wire)` | Returns those that a wire or a jumper crosses, in laying order. |
 
 A repeated name, an unknown branch, or a route that's empty or doesn't join up fails with a
@@ -105,7 +106,14 @@ reversed toward the other.
 
 A jumper crosses an ordinary wire that runs through its meeting branch and exits strictly between
 its exits. Two jumpers cross when each has an exit strictly between the other's. Each call of
-`layout` or `crossings` looks through the whole board.
+`layout` or `crossings` looks through the whole board, so to get every layout, call `layouts` once:
+
+```stet
+for branch, wires in board.layouts() { Console.print("{branch}: {wires.join(", ")}") }
+```
+
+It has every branch in the order that they were added, including those with no wires. For more than
+a wire's name, look it up in `board.wires`.
 
 ## Taping
 

@@ -70,6 +70,17 @@ pub fn Board.layout(self, branch: Str) -> List<Wire> fails LookupError {
   legs.map(leg => @wires.value_at(leg.wire))
 }
 
+// Returns the layout of every branch, in the order that the branches were added. It has just the
+// names, since a whole wire for each branch would repeat its route once for each of its steps.
+pub fn Board.layouts(self) -> Map<Text, List<Text>> {
+  var layouts = Map<Text, List<Text>>()
+  for number, lane in @lanes() {
+    layouts[@tree.numbers.key_at(number)] = lane.reversed().map(wire => @wires.key_at(wire))
+  }
+
+  layouts
+}
+
 // Returns the layouts of all the branches, by their numbers, at about the cost of one. Each has the
 // numbers of its wires, from right to left.
 internal fn Board.lanes(self) -> List<List<Size>> {

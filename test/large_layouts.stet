@@ -31,13 +31,11 @@ fn spine_with_spurs() -> Board {
   board
 }
 
-// Returns the names in the layout of each of these branches.
-fn timed_layouts(board: Board, branches: [Text]) -> Map<Text, List<Text>> {
+fn timed_layouts(board: Board) -> Map<Text, List<Text>> {
   start = Clock.monotonic()
-  Map.of(branches, branch => {
-    if Clock.monotonic() - start > time_allowed { fail TooSlow {} }
-    (branch, board.layout(branch).map(wire => wire.name))
-  })
+  layouts = board.layouts()
+  if Clock.monotonic() - start > time_allowed { fail TooSlow {} }
+  layouts
 }
 
 fn has_start(layout: [Text], size: Int, start: [Text]) -> Bool {
@@ -45,9 +43,7 @@ fn has_start(layout: [Text], size: Int, start: [Text]) -> Bool {
 }
 
 fn is_spine_right() -> Bool {
-  spurs = List.filled_by(wire_count, n => "spur {n}")
-  layouts =
-    timed_layouts(spine_with_spurs(), List.filled_by(spine_length, n => "spine {n}") + spurs)
+  layouts = timed_layouts(spine_with_spurs())
   layouts.size == spine_length + wire_count
     and List.filled_by(wire_count, n => layouts["spur {n}"] == ["{n}"]).all(is_right => is_right)
     and has_start(layouts["spine 0"], 13_333, ["199", "299", "499"])
@@ -61,7 +57,7 @@ fn is_chain_right() -> Bool {
   var board = Board.new(chain[0])
   for n in 1..branch_count { board.add_branch(chain[n], parent: chain[n - 1]) }
   board.add_wire("long", chain, :left)
-  layouts = timed_layouts(board, chain)
+  layouts = timed_layouts(board)
   layouts.keys() == chain and layouts.all((_, layout) => layout == ["long"])
 }
 
@@ -72,7 +68,7 @@ fn is_fan_right() -> Bool {
   var board = Board.new("trunk")
   for fork in forks { board.add_branch(fork, parent: "trunk") }
   for wire in wires { board.add_wire(wire, ["trunk"], :left) }
-  layouts = timed_layouts(board, ["trunk"] + forks)
+  layouts = timed_layouts(board)
   layouts["trunk"] == wires and forks.all(fork => layouts[fork].is_empty())
 }
 

@@ -29,6 +29,35 @@ test "a new branch's layout is empty until a jumper ends there" {
   expect layout(door_with_speaker(), "switch") == "pan tilt power tone"
 }
 
+fn all_layouts(board: Board) -> List<Text> {
+  board.layouts().map((branch, wires) => "{branch}: {wires.join(" ")}")
+}
+
+test "all the layouts can be had at once, and again after the board changes" {
+  var board = door()
+  board.add_branch("speaker", parent: "panel")
+  before = all_layouts(board)
+  expect before == [
+    "trunk: heat power lock",
+    "mirror: ajar heat tilt pan",
+    "panel: pan tilt power ajar lock",
+    "switch: pan tilt power",
+    "latch: ajar lock",
+    "speaker: ",
+  ]
+
+  board.add_jumper("tone", left_of("speaker"), right_of("switch"))
+  expect all_layouts(board)
+    == before[..3] + ["switch: pan tilt power tone", before[4], "speaker: tone"]
+}
+
+test "on any board, a branch has the same layout however it's asked for" (sketch: Sketch) {
+  board = sketch.board()
+  layouts = board.layouts()
+  expect layouts.keys() == sketch.branches()
+  for branch, wires in layouts { expect wires == names(board.layout(branch)) }
+}
+
 test "at one exit, ordinary wires lie between the jumpers from each side" {
   var board = Board.new("trunk")
   for fork in ["a", "b", "c"] { board.add_branch(fork, parent: "trunk") }
