@@ -275,6 +275,7 @@ Layouts, crossings and places:
 - A branch's layout has just the wires and jumpers that run through it, each once, sorted as
   [Jumpers](#jumpers) says. No two of them cross at that branch's exits or forks. A jumper isn't in
   the layout of its meeting branch, so it can still cross others where it turns.
+- `layouts` has just the board's branches, each with the names that `layout` gives, in that order.
 - `crossings` lists just those that cross by the rule in [Jumpers](#jumpers), each once, in laying
   order. It isn't proved that this rule finds every crossing on a real board.
 - For each branch of a route, in order, `place` names the nearest wire on the left in the layout

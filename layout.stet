@@ -73,9 +73,20 @@ pub fn Board.layout(self, branch: Str) -> List<Wire> fails LookupError {
 // Returns the layout of every branch, in the order that the branches were added. It has just the
 // names, since a whole wire for each branch would repeat its route once for each of its steps.
 pub fn Board.layouts(self) -> Map<Text, List<Text>> {
+  claim result.keys() == @tree.numbers.keys()
+  claim every branch, names in result { names == @layout(branch).map(wire => wire.name) } by {
+    only_one_layout(self, branch, names)
+  }
+
   var layouts = Map<Text, List<Text>>()
   for number, lane in @lanes() {
-    layouts[@tree.numbers.key_at(number)] = lane.reversed().map(wire => @wires.key_at(wire))
+    invariant layouts.keys() == @tree.numbers.keys()[..number]
+    invariant every branch, names in layouts { @is_layout(branch, names) }
+
+    branch = @tree.numbers.key_at(number)
+    names = lane.reversed().map(wire => copy @wires.key_at(wire))
+    proof lane_is_layout(self, branch, lane, names)
+    layouts[branch] = names
   }
 
   layouts

@@ -190,3 +190,33 @@ proof fn lane_is_whole(board: Board, legs: [Leg], branch: Str, lane: [Size]) {
   require board.are_sorted_legs(legs), board.is_lane_from(0, legs, branch, lane)
   claim board.is_lane(branch, lane)
 }
+
+// Whether these are the names of just the wires in a branch, from left to right.
+spec fn Board.is_layout(self, branch: Str, names: [Text]) -> Bool {
+  opaque
+
+  (every name: Text {
+    names.has(name) == (@wires.get(name) is some(wire) and wire.route.has(branch))
+  })
+    and every right in 0..names.size {
+      every left in 0..right { @lies_left(branch, names[left], names[right]) }
+    }
+}
+
+proof fn lane_is_layout(board: Board, branch: Str, lane: [Size], names: [Text]) {
+  require board.is_lane(branch, lane), names.size == lane.size
+  require every at, name in names { name == board.wires.key_at(lane[lane.size - 1 - at]) }
+  claim board.is_layout(branch, names)
+
+  prove every at, wire in lane { names[lane.size - 1 - at] == board.wires.key_at(wire) }
+}
+
+proof fn only_one_layout(board: Board, branch: Str, names: [Text]) {
+  require board.is_layout(branch, names), board.tree.has(branch)
+
+  spec asked = board.layout(branch).map(wire => wire.name)
+  claim names == asked
+
+  prove board.is_layout(branch, asked)
+  same_members_sorted(names, asked, (a, b) => board.lies_left(branch, a, b))
+}
