@@ -207,8 +207,6 @@ proof fn lane_is_layout(board: Board, branch: Str, lane: [Size], names: [Text]) 
   require board.is_lane(branch, lane), names.size == lane.size
   require every at, name in names { name == board.wires.key_at(lane[lane.size - 1 - at]) }
   claim board.is_layout(branch, names)
-
-  prove every at, wire in lane { names[lane.size - 1 - at] == board.wires.key_at(wire) }
 }
 
 proof fn only_one_layout(board: Board, branch: Str, names: [Text]) {
@@ -217,6 +215,5 @@ proof fn only_one_layout(board: Board, branch: Str, names: [Text]) {
   spec asked = board.layout(branch).map(wire => wire.name)
   claim names == asked
 
-  prove board.is_layout(branch, asked)
   same_members_sorted(names, asked, (a, b) => board.lies_left(branch, a, b))
 }
