@@ -1,11 +1,7 @@
 # Notes
 
 ## Open questions
-1. Should a branch that's flagged for retaping stay flagged after a restart? The bookmark ticket
-   says that a branch is then taped if its wires are all down, and otherwise waiting. For a flagged
-   branch, either would drop the flag (rule 6), and waiting would also run its job again (rule 5).
-   The ticket names neither rule, so they're kept: the branch is still flagged, and its job isn't
-   asked for. Every other branch is as the ticket says.
+None.
 
 ## Rules that must always hold
 1. The laying order has each wire and jumper exactly once.
