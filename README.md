@@ -231,15 +231,15 @@ The package touches no file itself, but your program's limits may need
   the run, even if it's killed. Leave that file in place.
 - **A finished harness is refused.** If every branch is already taped when a run starts, it prints
   no label, leaves the bookmark as it was, and fails. Remove harness.bookmark to start the next.
-- **A report whose labels came out is saved,** even if the work was canceled or its time limit passed
-  meanwhile. Its labels get 5 s more between them, and its save as long as it takes. If any wires are
-  left, the run then fails without reporting them. A crash between a label and its save may still
-  repeat that label.
+- **A report whose labels came out is saved,** even if the work was canceled or its time limit
+  passed meanwhile. Its labels get 5 s more between them, and its save as long as it takes. If any
+  wires are left, the run then fails without reporting them. A crash between a label and its save,
+  or a save that fails, may still repeat that label.
 
-The same wires and jumpers are down, and each branch has the status that it had. So **a branch that
-was flagged for retaping is still flagged**, even if its wires are all down. Any other branch with
-wires is taped if they're all down, and waiting if not. `job_for` is only asked for the jobs of the
-waiting branches, and none runs until a `lay` completes its branch.
+After `carry_on`, the same wires and jumpers are down, and each branch has the status that it had.
+So **a branch that was flagged for retaping is still flagged**, even if its wires are all down. Any
+other branch with wires is taped if they're all down, and waiting if not. `job_for` is only asked
+for the jobs of the waiting branches, and none runs until a `lay` completes its branch.
 
 `carry_on` fails with a `BookmarkError` before it asks for a job or calls `work`. That's
 `:not_a_bookmark` for text that isn't a whole bookmark, and `:another_board` if the board differs in
@@ -344,6 +344,9 @@ A refused call changes nothing, and no lookup or arithmetic in the package can p
 - That harnesses built at the same time don't affect each other.
 - That a program which copies an assembly, and so could run a job twice, doesn't compile.
 - That another project can import the package with just the one grant.
+- All that's said of the restart example. It's compared with a model, with labels that fail and runs
+  that are interrupted, and is run several at a time with kills, power cuts and a failing disk.
+- That `layouts` takes seconds at most, on boards of up to 200,000 branches.
 
 The tests also compare the package with plain models on generated boards, reports and restarts. They
 build one harness of 200,000 wires. On boards of 20,000, a third of them jumpers, they ask every
