@@ -1,34 +1,23 @@
 # Notes
 
-## Open questions
-None.
-
 ## Rules that must always hold
 1. The laying order has each wire and jumper exactly once.
-2. Within every branch, no two ordinary wires in the order cross at an exit.
-3. Wires and jumpers that are put in the places given, in any order of laying and pulling, lie as in
-   the layout, and no two cross at an exit within a branch.
-4. A branch's taping job never runs before all of its wires are down, including its jumpers.
-5. A branch's job runs once its last wire is down, and never again, even if a wire is pulled and
-   laid again.
-6. A branch that loses a wire after it was taped is flagged, and stays flagged until it's retaped.
-7. After carrying on from a bookmark, the same wires are down, and every wire's place is as it was.
-8. Taking a bookmark runs no job, and neither does carrying on from one.
-9. The restart example never saves a branch as taped whose label couldn't be written.
-10. A wire that a successful run of the example reported is in its bookmark, whatever other runs
-    there were.
-11. A branch has the same layout however it's asked for.
-
-Rules 4 to 6 hold across a restart too, for what was reported before the bookmark was taken.
+2. Within a branch, no two wires cross at an exit. That holds for ordinary wires that are laid in
+   the laying order. It also holds for wires and jumpers that are put in the places given, which lie
+   as in the layout after any order of laying and pulling.
+3. A branch has the same layout however it's asked for.
+4. A branch's job runs once all of its wires and jumpers are down, and never before. It never runs
+   again, even if a wire is pulled and laid again or the branch is retaped.
+5. A branch that loses a wire after it was taped is flagged, and stays flagged until it's retaped.
+6. Taking a bookmark and carrying on from it runs no job. The same wires are down, every wire's
+   place is as it was, and rules 4 and 5 still hold for what was reported before it was taken.
+7. The restart example never saves a branch as taped whose label couldn't be written.
+8. A wire that a successful run of the example reported is in its bookmark, whatever other runs
+   there were.
 
 ## Other rules
-- An ordinary wire's route may not turn back toward the trunk.
 - A jumper is refused for a repeated name, then for an unknown branch (first end first), and then
   for two ends on one branch. Each message names the jumper.
-- Ordinary wires that share an exit are laid in the order that they were added.
-- A branch with no wires has an empty layout, and no job.
-- Retaping doesn't run the job again.
-- A job that's due when the caller has no time left is still used up.
 - A report that's already true changes nothing and isn't an error: laying a wire that's down,
   pulling one that's up, or retaping a branch that's taped.
 - Jobs that are due together run one after another, in the order of the wire's route, and have all
