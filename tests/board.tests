@@ -1,5 +1,5 @@
 import layup { Wire }
-import ./boards { car_branches }
+import ./helpers/boards { car_branches }
 
 test "a route can start and end in any branch" {
   var board = car_branches()

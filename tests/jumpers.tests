@@ -1,4 +1,5 @@
-import ./boards { Sketch, door, door_with_lamp, left_of, names, right_of }
+import ./helpers/boards { door, door_with_lamp, left_of, names, right_of }
+import ./helpers/sketches { Sketch }
 
 test "jumpers are laid last, and each shows its route and its ends" {
   order = door().laying_order()

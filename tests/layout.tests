@@ -1,6 +1,7 @@
 import layup { Board }
-import ./boards { Sketch, door, door_with_lamp, door_with_speaker, left_of, names, right_of }
-import ./paper { Paper }
+import ./helpers/boards { door, door_with_lamp, door_with_speaker, left_of, names, right_of }
+import ./helpers/paper { Paper }
+import ./helpers/sketches { Sketch }
 
 fn layout(board: Board, branch: Str) -> Text { names(board.layout(branch)).join(" ") }
 

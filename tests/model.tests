@@ -1,6 +1,6 @@
 import layup { Assembly, Place, Status, Wire }
-import ./boards { Pick, Sketch }
-import ./station { FakeStation, Serials, Station, numbered_job, signal_station }
+import ./helpers/sketches { Pick, Sketch }
+import ./helpers/station { FakeStation, Serials, Station, numbered_job, signal_station }
 
 with Station = FakeStation {}
 

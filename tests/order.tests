@@ -1,5 +1,6 @@
 import layup { Board, Wire }
-import ./boards { Sketch, WireSketch, car_branches, names }
+import ./helpers/boards { car_branches, names }
+import ./helpers/sketches { Sketch, WireSketch }
 
 test "wires go down from the leftmost exit to the rightmost" {
   var board = car_branches()

@@ -1,6 +1,7 @@
 import layup { Assembly, Board, Job }
-import ./boards { Pick, Sketch, door, left_of, names, right_of }
-import ./paper { Paper }
+import ./helpers/boards { door, left_of, names, right_of }
+import ./helpers/paper { Paper }
+import ./helpers/sketches { Pick, Sketch }
 
 fn idle_job(_branch: Str) -> Job {
   () => {}

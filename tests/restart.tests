@@ -1,6 +1,6 @@
 import layup { Assembly, Board }
-import ./boards { door, names }
-import ./station { FakeStation, Serials, Station, numbered_job, signal_station }
+import ./helpers/boards { door, names }
+import ./helpers/station { FakeStation, Serials, Station, numbered_job, signal_station }
 
 with Station = FakeStation {}
 

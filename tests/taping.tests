@@ -1,7 +1,7 @@
 import layup { Assembly, Board, Job }
 import tasks { Within }
-import ./boards { car_branches, door, door_with_speaker }
-import ./station { FakeStation, Station, signal_station }
+import ./helpers/boards { car_branches, door, door_with_speaker }
+import ./helpers/station { FakeStation, Station, signal_station }
 
 with Station = FakeStation {}
 

@@ -1,6 +1,7 @@
-// The ticket's rules for where wires lie, worked out slowly from its words, as one would on paper.
+// README.md's rules for layouts and crossings, worked out slowly, as one would on paper. It checks
+// the package's code for those, so it mustn't share any.
 import layup { End, Wire }
-import ./boards { Sketch }
+import ./sketches { Sketch }
 
 // A board's exits from left to right, and its wires in the order that they were added.
 pub data Paper { exits: List<End>, wires: List<Wire> }

@@ -1,5 +1,4 @@
-import ../board { Board }
-import ./boards { left_of, right_of }
+import ./tests/helpers/boards { left_of, right_of }
 
 // Each change makes a board that's like the first in all but one detail.
 type Change =
