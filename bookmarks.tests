@@ -1,17 +1,18 @@
 import ./board { End }
 
-fn car() -> Board {
-  var car = Board.new("trunk")
-  car.add_branch("dash", parent: "trunk")
-  car.add_branch("roof", parent: "trunk")
-  car.add_wire("radio", ["trunk", "dash"], :left)
-  car.add_wire("horn", ["trunk"], :right)
-  car.add_jumper(
+// The board that the sample below was taken on.
+fn sample_board() -> Board {
+  var formboard = Board.new("trunk")
+  formboard.add_branch("dash", parent: "trunk")
+  formboard.add_branch("roof", parent: "trunk")
+  formboard.add_wire("radio", ["trunk", "dash"], :left)
+  formboard.add_wire("horn", ["trunk"], :right)
+  formboard.add_jumper(
     "clock",
     End { branch: "trunk", side: :left },
     End { branch: "dash", side: :right },
   )
-  car
+  formboard
 }
 
 // Later versions have to go on reading this, since a station may be updated between shifts.
@@ -25,7 +26,7 @@ const sample: Text =
     + `"down":["radio","horn"],"flagged":["dash"]},"checksum":2157924244}`
 
 test "a bookmark is written as it always was" {
-  formboard = car()
+  formboard = sample_board()
   var work = Progress.new(formboard.wires)
   for wire in ["radio", "horn", "clock"] { _ = work.lay(wire) }
   work.pull("clock")
@@ -33,7 +34,7 @@ test "a bookmark is written as it always was" {
 }
 
 test "a bookmark reads back, even after an editor has saved it" {
-  formboard = car()
+  formboard = sample_board()
   text = each(sample, "{sample}\n", "\u{feff}{sample}\r\n", json.pretty(sample))
   work = restore(formboard, text)
   expect work.down.keys() == ["radio", "horn"]
@@ -43,11 +44,11 @@ test "a bookmark reads back, even after an editor has saved it" {
 
 test "other text isn't a bookmark" {
   text: Text = each("", "\n", "null", "[]", `{}`, `{"bookmark":{}}`, sample + sample, sample + "x")
-  expect restore(car(), text) fails :not_a_bookmark
+  expect restore(sample_board(), text) fails :not_a_bookmark
 }
 
 test "a bookmark that has lost any stretch of its text is refused, on any board" {
-  formboard = each(car(), Board.new("stem"))
+  formboard = each(sample_board(), Board.new("stem"))
   from = each(0..sample.size)
   for to in from + 1..=sample.size {
     expect restore(formboard, sample[..from] + sample[to..]) fails :not_a_bookmark
@@ -57,11 +58,11 @@ test "a bookmark that has lost any stretch of its text is refused, on any board"
 test "a bookmark with one character changed is refused, and not taken for another board's" {
   at = each(0..sample.size)
   text = sample[..at] + (if sample[at] == '1' { "2" } else { "1" }) + sample[at + 1..]
-  expect restore(car(), text) fails :not_a_bookmark
+  expect restore(sample_board(), text) fails :not_a_bookmark
 }
 
 test "text that names a wire or a bundle that its own board lacks isn't a bookmark" {
-  empty = Bookmark { board: car().plan(), down: [], flagged: [] }
+  empty = Bookmark { board: sample_board().plan(), down: [], flagged: [] }
   bookmark = each(
     Bookmark { ..empty, down: ["aerial"] },
     Bookmark { ..empty, flagged: ["boot"] },
@@ -69,5 +70,5 @@ test "text that names a wire or a bundle that its own board lacks isn't a bookma
   )
 
   text = json.encode(Saved { bookmark, checksum: checksum_of(bookmark) })
-  expect restore(car(), text) fails :not_a_bookmark
+  expect restore(sample_board(), text) fails :not_a_bookmark
 }

@@ -1,5 +1,5 @@
 // The lock and the mirror share the body, and only the lock starts in the trunk.
-const door_wires: Map<Text, Wire> = Map.of(
+const three_wires: Map<Text, Wire> = Map.of(
   [
     Wire { name: "lock", route: ["trunk", "body", "door"], exit: :left },
     Wire { name: "mirror", route: ["body", "door"], exit: :right },
@@ -8,17 +8,17 @@ const door_wires: Map<Text, Wire> = Map.of(
   wire => (wire.name, wire),
 )
 
-fn door_harness() -> Progress { Progress.new(door_wires) }
+fn nothing_laid() -> Progress { Progress.new(three_wires) }
 
 test "a branch is due when its last wire is down" {
-  var progress = door_harness()
+  var progress = nothing_laid()
   expect progress.lay("lock").is_empty() and progress.status("door") == :waiting
   expect progress.lay("mirror") == ["body", "door"] and progress.status("door") == :taped
   expect progress.lay("horn") == ["trunk"]
 }
 
 test "a wire that's reported twice counts once" {
-  var progress = door_harness()
+  var progress = nothing_laid()
   expect progress.lay("horn").is_empty()
   expect progress.lay("horn").is_empty()
   expect progress.lay("lock") == ["trunk"]
@@ -26,15 +26,15 @@ test "a wire that's reported twice counts once" {
 }
 
 test "a wire that isn't on the board is refused" {
-  var progress = door_harness()
+  var progress = nothing_laid()
   expect progress.lay("aerial") fails :unknown_wire("aerial")
   expect progress.pull("aerial") fails :unknown_wire("aerial")
 }
 
-expect door_harness().status("roof") is none
+expect nothing_laid().status("roof") is none
 
 test "a wire that's pulled before taping has to be laid again" {
-  var progress = door_harness()
+  var progress = nothing_laid()
   _ = progress.lay("horn")
   progress.pull("horn")
   expect progress.lay("lock").is_empty() and progress.status("trunk") == :waiting
@@ -42,7 +42,7 @@ test "a wire that's pulled before taping has to be laid again" {
 }
 
 test "a pull flags just the taped branches on that wire's route" {
-  var progress = door_harness()
+  var progress = nothing_laid()
   _ = progress.lay("lock")
   _ = progress.lay("mirror")
   progress.pull("horn")
@@ -53,7 +53,7 @@ test "a pull flags just the taped branches on that wire's route" {
 }
 
 test "a flag stays until the wire is back and the branch is retaped" {
-  var progress = door_harness()
+  var progress = nothing_laid()
   _ = progress.lay("lock")
   _ = progress.lay("mirror")
   progress.pull("mirror")
@@ -66,7 +66,7 @@ test "a flag stays until the wire is back and the branch is retaped" {
 }
 
 test "retaping can't stand in for a branch's first taping" {
-  var progress = door_harness()
+  var progress = nothing_laid()
   _ = progress.lay("lock")
   expect progress.mark_retaped("trunk") fails :wire_missing("trunk", "horn")
   expect progress.mark_retaped("roof") fails :no_bundle("roof")

@@ -1,35 +1,11 @@
 // Gets all the layouts of large boards of several shapes, which has to take seconds at most.
-import layup { Board, End }
+import layup { Board }
+import ./helpers/spine { spine_length, spine_with_spurs, wire_count }
 
-const spine_length = 100
-const wire_count = 20_000
 const branch_count = 200_000
 const time_allowed = 10s
 
 data TooSlow {}
-
-// Each wire has a spur of its own off the spine, and a third of them are jumpers.
-fn spine_with_spurs() -> Board {
-  spine = List.filled_by(spine_length, n => "spine {n}")
-  var board = Board.new(spine[0])
-  for n in 1..spine_length { board.add_branch(spine[n], parent: spine[n - 1]) }
-  for n in 0..wire_count {
-    joint = n % spine_length
-    spur = "spur {n}"
-    board.add_branch(spur, parent: spine[joint])
-    if n % 3 == 0 {
-      board.add_jumper(
-        "{n}",
-        End { branch: spur, side: :left },
-        End { branch: spine[0], side: :right },
-      )
-    } else {
-      board.add_wire("{n}", spine[..joint + 1] + [spur], :left)
-    }
-  }
-
-  board
-}
 
 fn timed_layouts(board: Board) -> Map<Text, List<Text>> {
   start = Clock.monotonic()

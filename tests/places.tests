@@ -1,14 +1,11 @@
 import layup { Assembly, Board, Job }
 import ./helpers/boards { door, left_of, names, right_of }
 import ./helpers/paper { Paper }
+import ./helpers/places { place }
 import ./helpers/sketches { Pick, Sketch }
 
 fn idle_job(_branch: Str) -> Job {
   () => {}
-}
-
-fn place(assembly: Assembly, wire: Str) -> List<Text> {
-  assembly.place(wire).map(place => "{place.branch}: {place.on_left else "none"}")
 }
 
 test "a place gives the nearest wire on the left that's down, in each branch of the route" {

@@ -1,5 +1,6 @@
 import layup { Assembly, Board }
 import ./helpers/boards { door, names }
+import ./helpers/places { place }
 import ./helpers/station { FakeStation, Serials, Station, numbered_job, signal_station }
 
 with Station = FakeStation {}
@@ -18,10 +19,6 @@ fn lay(edit assembly: Assembly, wire: Str) -> List<Text> {
   before = Station.taped.size
   assembly.lay(wire)
   copy Station.taped[before..]
-}
-
-fn place(assembly: Assembly, wire: Str) -> List<Text> {
-  assembly.place(wire).map(place => "{place.branch}: {place.on_left else "none"}")
 }
 
 test "a restart asks for just the jobs of the waiting branches, and runs none" {

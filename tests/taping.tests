@@ -1,22 +1,9 @@
 import layup { Assembly, Board, Job }
 import tasks { Within }
-import ./helpers/boards { car_branches, door, door_with_speaker }
-import ./helpers/station { FakeStation, Station, signal_station }
+import ./helpers/boards { car, door, door_with_speaker }
+import ./helpers/station { FakeStation, Serials, Station, numbered_job, signal_station }
 
 with Station = FakeStation {}
-
-// Numbers a label when its job is asked for.
-port Serials {
-  reserve(branch: Text)
-}
-
-fn car() -> Board {
-  var board = car_branches()
-  board.add_wire("radio", ["trunk", "dash"], :left)
-  board.add_wire("lock", ["trunk", "body", "door"], :left)
-  board.add_wire("mirror", ["body", "door"], :right)
-  board
-}
 
 test "each job runs as its branch's last wire goes down" {
   layup.assemble(car(), signal_station, (edit assembly) => {
@@ -56,17 +43,11 @@ test "a branch with no wires is never asked for a job" {
 }
 
 test "each job is asked for once, before the work begins" {
-  layup.assemble(
-    car(),
-    branch => {
-      Serials.reserve(branch)
-      signal_station(branch)
-    },
-    (edit assembly) => {
-      expect Serials.reserve.calls.size == 4
-      for wire in ["radio", "lock", "mirror"] { assembly.lay(wire) }
-    },
-  )
+  layup.assemble(car(), numbered_job, (edit assembly) => {
+    expect Serials.reserve.calls.size == 4
+    for wire in ["radio", "lock", "mirror"] { assembly.lay(wire) }
+  })
+
   expect Serials.reserve.calls.map(call => call.args.branch) == ["trunk", "dash", "body", "door"]
 }
 

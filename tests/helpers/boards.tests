@@ -11,6 +11,14 @@ pub fn car_branches() -> Board {
   board
 }
 
+pub fn car() -> Board {
+  var board = car_branches()
+  board.add_wire("radio", ["trunk", "dash"], :left)
+  board.add_wire("lock", ["trunk", "body", "door"], :left)
+  board.add_wire("mirror", ["body", "door"], :right)
+  board
+}
+
 // A car's door, with three ordinary wires and three jumpers. The trunk forks into mirror and panel,
 // and panel into switch and latch.
 pub fn door(heat_exit: Side = :right, panel_forks: [Str] = ["switch", "latch"]) -> Board {
