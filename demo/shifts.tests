@@ -180,6 +180,14 @@ test "a label that comes out after a cancel or a time limit isn't printed again"
   expect first.exit_code == 0
 }
 
+test "a canceled run says which wire it stopped before, and the next run starts there"
+    with Fs, Disk, FileInfo, FileControl = FakeDisk.new() {
+  first = Run { wires: [:radio, :horn] }.interrupt(:cancel, delay: 400ms, print_time: 1s)
+  expect first.labels == ["label: dash"] and first.exit_code == 1
+  expect first.errors == ["error: stopped before horn was reported"]
+  expect Run { wires: [:horn] }.perform() == Outcome { exit_code: 0, labels: ["label: trunk"] }
+}
+
 test "whenever a run is interrupted, it saves just the reports whose labels came out"
     with Fs, Disk, FileInfo, FileControl = FakeDisk.new() {
   run = Run { wires: List.filled_by(each(1..=3), _ => each(Wire.all)) }

@@ -53,6 +53,12 @@ head -c 100 harness.bookmark > part
 mv part harness.bookmark
 fails radio "this text isn't a whole bookmark"
 
+# An unknown wire ends the run, and the reports before it stay saved.
+rm harness.bookmark
+fails 'radio aerial horn' "there's no wire named aerial" > output
+[ "$(cat output)" = 'label: dash' ] || wrong "the run with aerial printed '$(cat output)'"
+prints horn trunk
+
 # A label that couldn't be written is still due.
 rm harness.bookmark
 fails radio "the label of dash couldn't be written" > /dev/full

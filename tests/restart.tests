@@ -1,4 +1,4 @@
-import layup { Assembly, Board }
+import layup { Assembly, Board, Status }
 import ./helpers/boards { door, names }
 import ./helpers/places { place }
 import ./helpers/station { FakeStation, Serials, Station, numbered_job, signal_station }
@@ -145,6 +145,19 @@ fn lone_trunk(trunk: Str, wires: [Str]) -> Board {
   var board = Board.new(trunk)
   for wire in wires { board.add_wire(wire, [trunk], :left) }
   board
+}
+
+test "a board with no wires has nothing to lay or tape, before or after a restart" {
+  board = Board.new("trunk")
+  expect board.laying_order().is_empty()
+  expect board.layouts().keys() == ["trunk"] and board.layouts()["trunk"].is_empty()
+  bookmark = layup.assemble(board, numbered_job, (edit assembly) => {
+    for status in Status.all { expect assembly.branches_with(status).is_empty() }
+    assembly.bookmark()
+  })
+
+  layup.carry_on(board, bookmark, numbered_job, (edit _) => {})
+  expect Serials.reserve never called
 }
 
 test "names with commas, quotes and line breaks keep their own wires" {
