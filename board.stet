@@ -1,6 +1,6 @@
 // A formboard's tree of branches, and the wires that run through it.
 
-part order, layout, crossings, plan, proofs/layout
+part order, layout, legs, crossings, plan, proofs/layout
 
 import ./tree { Tree }
 
@@ -18,6 +18,9 @@ pub data End { branch: Text, side: Side }
 // A jumper turns at the far end of its meeting branch, which isn't on its route. Before that, it
 // runs inward through the first inward_steps branches of its route.
 pub data Jumper { first: End, second: End, meeting: Text, inward_steps: Size }
+
+// An ordinary wire has none, since its whole route goes outward.
+fn inward_steps(wire: Wire) -> Size { wire.jumper?.inward_steps else 0 }
 
 pub type BoardError =
   | repeated_branch(branch: Text)

@@ -1,5 +1,6 @@
 // Finds the nearest wire on another's left that's down, without a look at each one that's up. Wires
-// and branches are only numbers here, and a branch's lane is its layout from right to left.
+// and branches are only numbers here, and positions count from the left. A branch's lane is its
+// layout, with a mark at each position whose wire is down.
 
 import bitset { BitSet }
 
@@ -8,15 +9,23 @@ data Spot { lane: Size, at: Size }
 
 pub type Lanes {
   pub readonly wires: List<List<Size>>,
-  down: List<BitSet>,       // For each lane, the positions whose wires are down.
+  marks: List<BitSet>,      // For each lane, the `mirrored` positions whose wires are down.
   spots: List<List<Spot>>,  // For each wire, its spots in the order of their lanes.
 }
-  claim @down.size == @wires.size and are_spots_up_to(@wires.size, 0, @spots, @wires)
-  claim every lane, positions in @down {
-    every at: Int {
-      if positions.has(at) { 0 <= at < @wires[lane].size }
+  claim @marks.size == @wires.size and are_spots_up_to(@wires.size, 0, @spots, @wires)
+  claim every lane, bits in @marks {
+    every bit: Int {
+      if bits.has(bit) { 0 <= bit < @wires[lane].size }
     }
   }
+
+// A BitSet can only search upward, and the search here goes leftward. So a lane's bits count from
+// its right edge. This turns a position into its bit, or a bit into its position.
+inline fn mirrored(at: Size, wires: [Size]) -> Size {
+  proved require at < wires.size
+
+  wires.size - 1 - at
+}
 
 pub fn Lanes.new(take wires: List<List<Size>>, wire_count: Size) -> Lanes {
   proved require every numbers in wires {
@@ -39,14 +48,14 @@ pub fn Lanes.new(take wires: List<List<Size>>, wire_count: Size) -> Lanes {
     }
   }
 
-  down = List.filled(wires.size, BitSet.new())
-  Lanes { wires, down, spots }
+  marks = List.filled(wires.size, BitSet.new())
+  Lanes { wires, marks, spots }
 }
 
 pub spec fn Lanes.wire_count(self) -> Int { @spots.size }
 
 pub spec fn Lanes.is_down(self, lane: Int, at: Int) -> Bool {
-  0 <= lane < @down.size and @down[lane].has(at)
+  0 <= lane < @marks.size and @marks[lane].has(@wires[lane].size - 1 - at)
 }
 
 pub fn Lanes.mark(edit self, wire: Size, is_down: Bool) {
@@ -59,18 +68,16 @@ pub fn Lanes.mark(edit self, wire: Size, is_down: Bool) {
   }
 
   for done, spot in @spots[wire] {
-    invariant every lane, positions in @down {
-      every at: Int {
-        positions.has(at)
-          == if @spots[wire][..done].any(each => each.lane == lane and each.at == at) {
-            is_down
-          } else {
-            (old @down)[lane].has(at)
-          }
+    invariant every lane, bits in @marks {
+      every bit: Int {
+        at = @wires[lane].size - 1 - bit
+        is_done = @spots[wire][..done].any(each => each.lane == lane and each.at == at)
+        bits.has(bit) == if is_done { is_down } else { (old @marks)[lane].has(bit) }
       }
     }
 
-    if is_down { @down[spot.lane].add(spot.at) } else { @down[spot.lane].remove(spot.at) }
+    bit = mirrored(spot.at, @wires[spot.lane])
+    if is_down { @marks[spot.lane].add(bit) } else { @marks[spot.lane].remove(bit) }
   }
 }
 
@@ -82,13 +89,16 @@ pub fn Lanes.position(self, lane: Size, wire: Size) -> Size {
   spots[spots.partition_point(spot => spot.lane < lane)].at
 }
 
-// Returns the first position after the given one whose wire is down.
-pub fn Lanes.next_down(self, lane: Size, at: Size) -> Size? {
-  proved require lane < @wires.size
-  claim if result is some(next) { at < next < @wires[lane].size and @is_down(lane, next) }
-  claim every between in at + 1..(result else @wires[lane].size) { not @is_down(lane, between) }
+// Returns the nearest position on the left of the given one whose wire is down.
+pub fn Lanes.down_on_left(self, lane: Size, at: Size) -> Size? {
+  proved require lane < @wires.size and at < @wires[lane].size
+  claim if result is some(nearest) { nearest < at and @is_down(lane, nearest) }
+  claim every left in 0..at {
+    if @is_down(lane, left) { result is some(nearest) and left <= nearest }
+  }
 
-  @down[lane].first_from(at + 1)
+  bit = try @marks[lane].first_from(mirrored(at, @wires[lane]) + 1)
+  mirrored(bit, @wires[lane])
 }
 
 // Whether each wire has just its own spots, from those that come before a given one.

@@ -29,44 +29,8 @@ pub fn Board.layout(self, branch: Str) -> List<Wire> fails LookupError {
 
   if not @tree.has(branch) { fail :unknown_branch(branch) }
 
-  spans = spans_of(@tree)
-  var legs = List<Leg>()
-  for number in 0..@wires.size {
-    invariant every leg in legs {
-      leg.wire < number and @is_leg(leg) and @leads_through(leg, branch)
-    }
-
-    invariant legs.all_distinct(leg => leg.wire)
-    invariant every done in 0..number {
-      if @wires.value_at(done).route.has(branch) {
-        any leg in legs { leg.wire == done }
-      }
-    }
-
-    wire = @wires.value_at(number)
-    step = wire.route.find(branch) else continue
-    legs.push(leg_of(@tree, spans, wire, number, is_inward: step < inward_steps(wire)))
-  }
-
-  spec unsorted = legs
-  legs.sort_with(is_left_of)
-  proof permutation_distinct(legs, unsorted, leg => leg.wire)
-  prove every leg in legs { @is_leg(leg) and @leads_through(leg, branch) }
-  prove every right in 0..legs.size {
-    every left in 0..right {
-      @rank_in(branch, legs[left].wire) < @rank_in(branch, legs[right].wire)
-        and never_cross_in(
-          @tree,
-          branch,
-          @wires.value_at(legs[left].wire),
-          @wires.value_at(legs[right].wire),
-        )
-    }
-  } by {
-    legs_follow_ranks(self, branch, legs[left], legs[right])
-    ranked_wires_never_cross(self, branch, legs[left].wire, legs[right].wire)
-  }
-
+  legs = @sorted_legs(only_in: branch)
+  proof legs_make_layout(self, branch, legs)
   legs.map(leg => @wires.value_at(leg.wire))
 }
 
@@ -79,139 +43,74 @@ pub fn Board.layouts(self) -> Map<Text, List<Text>> {
   }
 
   var layouts = Map<Text, List<Text>>()
-  for number, lane in @lanes() {
+  for number, wires in @numbered_layouts() {
     invariant layouts.keys() == @tree.numbers.keys()[..number]
     invariant every branch, names in layouts { @is_layout(branch, names) }
 
     branch = @tree.numbers.key_at(number)
-    names = lane.reversed().map(wire => copy @wires.key_at(wire))
-    proof lane_is_layout(self, branch, lane, names)
+    names = wires.map(wire => copy @wires.key_at(wire))
+    proof names_make_layout(self, branch, wires, names)
     layouts[branch] = names
   }
 
   layouts
 }
 
-// Returns the layouts of all the branches, by their numbers, at about the cost of one. Each has the
-// numbers of its wires, from right to left.
-internal fn Board.lanes(self) -> List<List<Size>> {
-  claim @has_lanes(result)
+// Returns the layouts of all the branches at about the cost of one, with each branch and wire given
+// by its number.
+internal fn Board.numbered_layouts(self) -> List<List<Size>> {
+  claim @are_numbered_layouts(result)
 
-  legs = @sorted_legs()
-  var lanes = List.filled(@tree.parents.size, List<Size>())
-  for at, leg in reverse legs {
-    invariant lanes.size == @tree.parents.size
-    invariant every number, lane in lanes {
-      @is_lane_from(at, legs, @tree.numbers.key_at(number), lane)
+  legs = @sorted_legs(only_in: none)
+  var layouts = List.filled(@tree.parents.size, List<Size>())
+  for at, leg in legs {
+    invariant layouts.size == @tree.parents.size
+    invariant every number, wires in layouts {
+      @is_made_from(legs, at, @tree.numbers.key_at(number), wires)
     }
 
-    spec before = lanes
+    spec before = layouts
     branches = branches_of(@wires.value_at(leg.wire), leg.is_inward)
     proof route_has_no_repeats(@tree, @wires.value_at(leg.wire))
-    join_lanes(edit lanes, @tree, branches, leg.wire)
-    prove every number, lane in lanes {
-      @is_lane_from(at, legs, @tree.numbers.key_at(number), lane)
+    add_on_right(edit layouts, @tree, branches, leg.wire)
+    prove every number, wires in layouts {
+      @is_made_from(legs, at + 1, @tree.numbers.key_at(number), wires)
     } by {
-      lane_grows(self, at, legs, @tree.numbers.key_at(number), before[number], lane)
+      layout_grows(self, legs, at, @tree.numbers.key_at(number), before[number], wires)
     }
   }
 
-  prove every number, lane in lanes { @is_lane(@tree.numbers.key_at(number), lane) } by {
-    lane_is_whole(self, legs, @tree.numbers.key_at(number), lane)
+  prove every number, wires in layouts {
+    @is_numbered_layout(@tree.numbers.key_at(number), wires)
+  } by {
+    layout_is_whole(self, legs, @tree.numbers.key_at(number), wires)
   }
 
-  lanes
+  layouts
 }
 
-fn join_lanes(edit lanes: List<List<Size>>, tree: Tree, branches: [Text], wire: Size) {
-  proved require lanes.size == tree.parents.size and every branch in branches { tree.has(branch) }
+// Adds a wire to the layout of each of these branches.
+fn add_on_right(edit layouts: List<List<Size>>, tree: Tree, branches: [Text], wire: Size) {
+  proved require layouts.size == tree.parents.size and every branch in branches { tree.has(branch) }
   proved require every later in 0..branches.size {
     every earlier in 0..later { branches[earlier] != branches[later] }
   }
 
-  claim lanes.size == old lanes.size
-  claim every number, lane in lanes {
-    lane
-      == if branches.has(tree.numbers.key_at(number)) {
-        (old lanes)[number] + [wire]
-      } else {
-        (old lanes)[number]
-      }
+  claim layouts.size == old layouts.size
+  claim every number, wires in layouts {
+    before = (old layouts)[number]
+    wires == if branches.has(tree.numbers.key_at(number)) { before + [wire] } else { before }
   }
 
   for done, branch in branches {
-    invariant every number, lane in lanes {
-      lane
-        == if branches[..done].has(tree.numbers.key_at(number)) {
-          (old lanes)[number] + [wire]
-        } else {
-          (old lanes)[number]
-        }
+    invariant every number, wires in layouts {
+      before = (old layouts)[number]
+      has_gained = branches[..done].has(tree.numbers.key_at(number))
+      wires == if has_gained { before + [wire] } else { before }
     }
 
-    lanes[tree.numbers[branch]].push(wire)
+    layouts[tree.numbers[branch]].push(wire)
   }
-}
-
-fn Board.sorted_legs(self) -> List<Leg> {
-  claim @are_sorted_legs(result)
-
-  spans = spans_of(@tree)
-  var legs = List<Leg>()
-  for number in 0..@wires.size {
-    invariant every leg in legs { leg.wire < number and @is_leg(leg) }
-    invariant legs.all_distinct(leg => (leg.wire, leg.is_inward))
-    invariant every done in 0..number { @has_legs(legs, done) }
-
-    wire = @wires.value_at(number)
-    legs.push(leg_of(@tree, spans, wire, number, is_inward: false))
-    if wire.jumper is not none {
-      legs.push(leg_of(@tree, spans, wire, number, is_inward: true))
-    }
-  }
-
-  spec unsorted = legs
-  legs.sort_with(is_left_of)
-  proof permutation_distinct(legs, unsorted, leg => (leg.wire, leg.is_inward))
-  legs
-}
-
-// The part of a route that leads outward to one exit. An ordinary wire is one leg, and has that
-// exit as its other end too. A jumper has a leg on each side of its meeting branch.
-data Leg { wire: Size, is_inward: Bool, exit: Int, other_end: Int }
-
-fn leg_of(tree: Tree, spans: [Span], wire: Wire, number: Size, is_inward: Bool) -> Leg {
-  proved require fits(tree, wire) and spans.size == tree.parents.size
-
-  jumper = wire.jumper else {
-    exit = exit_number(tree, spans, wire)
-    return Leg { wire: number, is_inward, exit, other_end: exit }
-  }
-
-  first = end_number(tree, spans, jumper.first)
-  second = end_number(tree, spans, jumper.second)
-  (exit, other_end) = if is_inward { (first, second) } else { (second, first) }
-  Leg { wire: number, is_inward, exit, other_end }
-}
-
-inline fn branches_of(wire: Wire, is_inward: Bool) -> [Text] {
-  if is_inward { wire.route[..inward_steps(wire)] } else { wire.route[inward_steps(wire)..] }
-}
-
-fn inward_steps(wire: Wire) -> Size { wire.jumper?.inward_steps else 0 }
-
-fn is_left_of(a: Leg, b: Leg) -> Bool {
-  if a.exit != b.exit { return a.exit < b.exit }
-  if group(a) != group(b) { return group(a) < group(b) }
-  if a.other_end != b.other_end { return a.other_end > b.other_end }
-
-  // Jumpers that share both exits turn side by side, so their order is reversed at the right one.
-  if a.other_end < a.exit { a.wire > b.wire } else { a.wire < b.wire }
-}
-
-// At one exit, jumpers from the left come first, then ordinary wires, then jumpers to the right.
-fn group(leg: Leg) -> Int {
-  if leg.other_end < leg.exit { 1 } else if leg.other_end == leg.exit { 2 } else { 3 }
 }
 
 // Whether the layout of a branch has one wire further left than another, if it has them both.
@@ -249,22 +148,28 @@ internal spec fn never_cross_in(tree: Tree, branch: Str, on_left: Wire, on_right
   }
 }
 
-internal spec fn Board.has_lanes(self, lanes: [List<Size>]) -> Bool {
-  lanes.size == @tree.parents.size
-    and every number, lane in lanes { @is_lane(@tree.numbers.key_at(number), lane) }
+internal spec fn Board.are_numbered_layouts(self, layouts: [List<Size>]) -> Bool {
+  layouts.size == @tree.parents.size
+    and every number, wires in layouts { @is_numbered_layout(@tree.numbers.key_at(number), wires) }
 }
 
-// Whether these are the numbers of just the wires in a branch, from right to left.
-internal spec fn Board.is_lane(self, branch: Str, lane: [Size]) -> Bool {
-  (every wire in lane {
+// Whether these are the numbers of just the wires in a branch, from left to right.
+spec fn Board.is_numbered_layout(self, branch: Str, wires: [Size]) -> Bool {
+  (every wire in wires {
     wire < @wires.size and @wires.value_at(wire).route.has(branch)
   })
     and (every wire in 0..@wires.size {
       if @wires.value_at(wire).route.has(branch) {
-        any other in lane { other == wire }
+        any other in wires { other == wire }
       }
     })
-    and every left in 0..lane.size {
-      every right in 0..left { @rank_in(branch, lane[left]) < @rank_in(branch, lane[right]) }
+    and @is_ranked(branch, wires)
+}
+
+spec fn Board.is_ranked(self, branch: Str, wires: [Size]) -> Bool {
+  every right in 0..wires.size {
+    every left in 0..right {
+      @rank_in(branch, wires[left]) < @rank_in(branch, wires[right])
     }
+  }
 }

@@ -8,7 +8,7 @@ import ./progress { runs_through }
 pub data Place { branch: Text, on_left: Text? }
 
 pub type Places { pub readonly board: read Board, lanes: Lanes }
-  claim @board.has_lanes(@lanes.wires) and @lanes.wire_count() == @board.wires.size
+  claim @board.are_numbered_layouts(@lanes.wires) and @lanes.wire_count() == @board.wires.size
 
 pub fn Places.new(formboard: Board) -> Places {
   claim identical(result.board, formboard)
@@ -16,7 +16,7 @@ pub fn Places.new(formboard: Board) -> Places {
     if down.is_empty() { result.follows(down) }
   }
 
-  Places { board: formboard, lanes: Lanes.new(formboard.lanes(), formboard.wires.size) }
+  Places { board: formboard, lanes: Lanes.new(formboard.numbered_layouts(), formboard.wires.size) }
 }
 
 // Starts with these wires down.
@@ -95,10 +95,10 @@ fn Places.in_branch(self, branch: Str, wire: Size) -> Place {
   }
 
   lane = @board.tree.numbers[branch]
-  next = @lanes.next_down(lane, @lanes.position(lane, wire))
+  nearest = @lanes.down_on_left(lane, @lanes.position(lane, wire))
     else return Place { branch, on_left: none }
 
-  Place { branch, on_left: @board.wires.key_at(@lanes.wires[lane][next]) }
+  Place { branch, on_left: @board.wires.key_at(@lanes.wires[lane][nearest]) }
 }
 
 // Whether it names the nearest wire on this one's left in the layout that's down, if there is one.

@@ -2,9 +2,32 @@
 
 part of board
 
-spec fn Board.is_leg(self, leg: Leg) -> Bool {
+// Whether these are just the legs that `sorted_legs` is asked for, each once, from left to right.
+spec fn Board.are_sorted_legs(self, legs: [Leg], only_in: Str?) -> Bool {
+  (every leg in legs { @is_leg(leg, only_in) })
+    and legs.all_distinct(leg => (leg.wire, leg.is_inward))
+    and (every wire in 0..@wires.size { @has_legs(legs, wire, only_in) })
+    and legs.sorted(is_left_of)
+}
+
+spec fn Board.is_leg(self, leg: Leg, only_in: Str?) -> Bool {
   leg.wire < @wires.size
     and leg == leg_of(@tree, spans_of(@tree), @wires.value_at(leg.wire), leg.wire, leg.is_inward)
+    and is_wanted(@wires.value_at(leg.wire), leg.is_inward, only_in)
+}
+
+spec fn Board.has_legs(self, legs: [Leg], wire: Int, only_in: Str?) -> Bool {
+  (if is_wanted(@wires.value_at(wire), true, only_in) {
+    any leg in legs { leg.wire == wire and leg.is_inward }
+  })
+    and if is_wanted(@wires.value_at(wire), false, only_in) {
+      any leg in legs { leg.wire == wire and not leg.is_inward }
+    }
+}
+
+spec fn is_wanted(wire: Wire, is_inward: Bool, only_in: Str?) -> Bool {
+  branch = only_in else return not is_inward or wire.jumper is not none
+  branches_of(wire, is_inward).has(branch)
 }
 
 spec fn Board.leads_through(self, leg: Leg, branch: Str) -> Bool {
@@ -16,19 +39,45 @@ internal proof fn no_wires_tie(board: Board, branch: Str, a: Str, b: Str) {
   claim board.lies_left(branch, a, b) or board.lies_left(branch, b, a)
 }
 
+// The legs that lead through a branch are its wires, in the order of their ranks, so none cross.
+proof fn legs_make_layout(board: Board, branch: Str, legs: [Leg]) {
+  require board.are_sorted_legs(legs, branch)
+  claim every leg in legs { board.wires.value_at(leg.wire).route.has(branch) }
+  claim every wire in 0..board.wires.size {
+    if board.wires.value_at(wire).route.has(branch) {
+      any leg in legs { leg.wire == wire }
+    }
+  }
+
+  claim every right in 0..legs.size {
+    every left in 0..right {
+      board.rank_in(branch, legs[left].wire) < board.rank_in(branch, legs[right].wire)
+        and never_cross_in(
+          board.tree,
+          branch,
+          board.wires.value_at(legs[left].wire),
+          board.wires.value_at(legs[right].wire),
+        )
+    }
+  } by {
+    legs_follow_ranks(board, branch, legs[left], legs[right])
+    ranked_wires_never_cross(board, branch, legs[left].wire, legs[right].wire)
+  }
+}
+
+// Two legs in one branch belong to different wires, since no route has a branch twice. And a wire's
+// rank is made of the same four things that its leg is sorted by, so the two orders agree.
 proof fn legs_follow_ranks(board: Board, branch: Str, a: Leg, b: Leg) {
-  require board.is_leg(a), board.leads_through(a, branch)
-  require board.is_leg(b), board.leads_through(b, branch)
-  require a.wire != b.wire, not is_left_of(b, a)
+  require board.is_leg(a, branch), board.is_leg(b, branch)
+  require (a.wire, a.is_inward) != (b.wire, b.is_inward), not is_left_of(b, a)
   claim board.rank_in(branch, a.wire) < board.rank_in(branch, b.wire)
 
-  // A rank has the same four parts that legs are sorted by.
+  route_has_no_repeats(board.tree, board.wires.value_at(a.wire))
   rank_of_leg(board, branch, a)
-
-  // That goes for both of them.
   rank_of_leg(board, branch, b)
 }
 
+// A rank starts with an exit, and wires leave a branch in the order of their exits.
 proof fn ranked_wires_never_cross(board: Board, branch: Str, left: Size, right: Size) {
   require left < board.wires.size, right < board.wires.size
   require board.rank_in(branch, left) < board.rank_in(branch, right)
@@ -46,8 +95,6 @@ proof fn ranked_wires_never_cross(board: Board, branch: Str, left: Size, right: 
   } by {
     if on_left.route[a] == branch and on_right.route[b] == branch {
       rank_starts_with_exit(board, left, a)
-
-      // With this, the two exits are in the order of the ranks.
       rank_starts_with_exit(board, right, b)
       ways_out_follow_exits(board.tree, spans_of(board.tree), on_left, a, on_right, b)
     }
@@ -65,14 +112,12 @@ proof fn rank_starts_with_exit(board: Board, number: Size, step: Int) {
 }
 
 proof fn rank_of_leg(board: Board, branch: Str, leg: Leg) {
-  require board.is_leg(leg), board.leads_through(leg, branch)
-  claim board.rank_in(branch, leg.wire)
-    == (
-      leg.exit,
-      group(leg),
-      if group(leg) == 2 { 0 } else { -leg.other_end },
-      if group(leg) == 1 { -leg.wire } else { leg.wire },
-    )
+  require board.is_leg(leg, branch)
+  claim board.rank_in(branch, leg.wire) == match group(leg) {
+    :jumper_from_left => (leg.exit, 1, -leg.other_end, -leg.wire)
+    :ordinary => (leg.exit, 2, 0, leg.wire)
+    :jumper_from_right => (leg.exit, 3, -leg.other_end, leg.wire)
+  }
 
   spec wire = board.wires.value_at(leg.wire)
   route_has_no_repeats(board.tree, wire)
@@ -129,66 +174,52 @@ proof fn other_end_is_outside(tree: Tree, spans: [Span], wire: Wire, step: Int) 
   }
 }
 
-spec fn Board.has_legs(self, legs: [Leg], wire: Int) -> Bool {
-  (any leg in legs { leg.wire == wire and not leg.is_inward })
-    and if @wires.value_at(wire).jumper is not none {
-      any leg in legs { leg.wire == wire and leg.is_inward }
-    }
-}
-
-spec fn Board.are_sorted_legs(self, legs: [Leg]) -> Bool {
-  (every leg in legs { @is_leg(leg) })
-    and legs.all_distinct(leg => (leg.wire, leg.is_inward))
-    and (every wire in 0..@wires.size { @has_legs(legs, wire) })
-    and legs.sorted(is_left_of)
-}
-
-// Whether this is a branch's lane, as far as the legs from first on make it.
-spec fn Board.is_lane_from(self, first: Int, legs: [Leg], branch: Str, lane: [Size]) -> Bool {
+// Whether this is a branch's numbered layout, as far as the legs before end make it.
+spec fn Board.is_made_from(self, legs: [Leg], end: Int, branch: Str, wires: [Size]) -> Bool {
   opaque
 
-  (every wire in lane {
-    any at in first..legs.size { legs[at].wire == wire and @leads_through(legs[at], branch) }
-  })
-    and (every at in first..legs.size {
-      if @leads_through(legs[at], branch) { lane.has(legs[at].wire) }
+  end <= legs.size
+    and (every wire in wires {
+      any at in 0..end { legs[at].wire == wire and @leads_through(legs[at], branch) }
     })
-    and every left in 0..lane.size {
-      every right in 0..left { @rank_in(branch, lane[left]) < @rank_in(branch, lane[right]) }
-    }
+    and (every at in 0..end {
+      if @leads_through(legs[at], branch) { wires.has(legs[at].wire) }
+    })
+    and @is_ranked(branch, wires)
 }
 
-proof fn lane_grows(
+// The next leg ranks after all the earlier ones in its branch, so its wire belongs on their right.
+proof fn layout_grows(
   board: Board,
-  at: Int,
   legs: [Leg],
+  at: Int,
   branch: Str,
   before: [Size],
   after: [Size],
 ) {
-  require board.are_sorted_legs(legs), 0 <= at < legs.size
-  require board.is_lane_from(at + 1, legs, branch, before)
+  require board.are_sorted_legs(legs, none), 0 <= at < legs.size
+  require board.is_made_from(legs, at, branch, before)
   require after
     == if board.leads_through(legs[at], branch) { before + [legs[at].wire] } else { before }
-  claim board.is_lane_from(at, legs, branch, after)
+  claim board.is_made_from(legs, at + 1, branch, after)
 
   if board.leads_through(legs[at], branch) {
-    route_has_no_repeats(board.tree, board.wires.value_at(legs[at].wire))
-    prove every later in at + 1..legs.size {
-      if board.leads_through(legs[later], branch) {
-        board.rank_in(branch, legs[at].wire) < board.rank_in(branch, legs[later].wire)
+    prove every earlier in 0..at {
+      if board.leads_through(legs[earlier], branch) {
+        board.rank_in(branch, legs[earlier].wire) < board.rank_in(branch, legs[at].wire)
       }
     } by {
-      if board.leads_through(legs[later], branch) {
-        legs_follow_ranks(board, branch, legs[at], legs[later])
+      if board.leads_through(legs[earlier], branch) {
+        legs_follow_ranks(board, branch, legs[earlier], legs[at])
       }
     }
   }
 }
 
-proof fn lane_is_whole(board: Board, legs: [Leg], branch: Str, lane: [Size]) {
-  require board.are_sorted_legs(legs), board.is_lane_from(0, legs, branch, lane)
-  claim board.is_lane(branch, lane)
+// Each branch of a route is on one of its legs, so no wire is left out.
+proof fn layout_is_whole(board: Board, legs: [Leg], branch: Str, wires: [Size]) {
+  require board.are_sorted_legs(legs, none), board.is_made_from(legs, legs.size, branch, wires)
+  claim board.is_numbered_layout(branch, wires)
 }
 
 // Whether these are the names of just the wires in a branch, from left to right.
@@ -203,9 +234,9 @@ spec fn Board.is_layout(self, branch: Str, names: [Text]) -> Bool {
     }
 }
 
-proof fn lane_is_layout(board: Board, branch: Str, lane: [Size], names: [Text]) {
-  require board.is_lane(branch, lane), names.size == lane.size
-  require every at, name in names { name == board.wires.key_at(lane[lane.size - 1 - at]) }
+proof fn names_make_layout(board: Board, branch: Str, wires: [Size], names: [Text]) {
+  require board.is_numbered_layout(branch, wires), names.size == wires.size
+  require every at, name in names { name == board.wires.key_at(wires[at]) }
   claim board.is_layout(branch, names)
 }
 
