@@ -1,7 +1,9 @@
 // A formboard's tree of branches, and the wires that run through it.
 
-part order, layout, legs, crossings, plan, proofs/layout
+part exits, order, layout, legs, crossings, plan
+part proofs/exits, proofs/order, proofs/layout
 
+import ./outline { Span, is_outline, spans_of }
 import ./tree { Tree }
 
 // Left and right are as seen facing away from the start of the trunk.

@@ -48,13 +48,13 @@ pub fn Board.crossings(self, wire: Str) -> List<Wire> fails LookupError {
 
   spec unsorted = crossed
   prove every other in crossed { fits(@tree, other) }
-  crossed.sort_by_int(other => turn_of(@tree, spans, other))
+  crossed.sort_by_int(other => laying_rank(@tree, spans, other))
   prove every other in crossed { fits(@tree, other) }
   prove every later in 0..crossed.size {
     every earlier in 0..later { @is_laid_before(crossed[earlier], crossed[later]) }
   } by {
     tied_items_kept_order(crossed, unsorted, earlier, later, (a, b) => {
-      turn_of(@tree, spans, a) < turn_of(@tree, spans, b)
+      laying_rank(@tree, spans, a) < laying_rank(@tree, spans, b)
     })
   }
 

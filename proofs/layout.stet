@@ -127,53 +127,6 @@ proof fn rank_of_leg(board: Board, branch: Str, leg: Leg) {
   }
 }
 
-proof fn route_has_no_repeats(tree: Tree, wire: Wire) {
-  require fits(tree, wire)
-  claim every later in 0..wire.route.size {
-    every earlier in 0..later { wire.route[earlier] != wire.route[later] }
-  } by {
-    if earlier < inward_steps(wire) <= later {
-      exit_is_within(tree, spans_of(tree), wire, earlier)
-      other_end_is_outside(tree, spans_of(tree), wire, later)
-    } else {
-      numbers_grow_outward(tree, wire, earlier, later)
-    }
-  }
-}
-
-proof fn numbers_grow_outward(tree: Tree, wire: Wire, earlier: Int, later: Int) {
-  require fits(tree, wire), 0 <= earlier < later < wire.route.size
-  require not (earlier < inward_steps(wire) <= later)
-  decreases later - earlier
-
-  spec growth = tree.numbers[wire.route[later]] - tree.numbers[wire.route[earlier]]
-  claim if later < inward_steps(wire) { growth < 0 } else { growth > 0 }
-
-  if earlier + 1 < later { numbers_grow_outward(tree, wire, earlier, later - 1) }
-}
-
-// Only one of a jumper's exits is within the span of any branch on its route.
-proof fn other_end_is_outside(tree: Tree, spans: [Span], wire: Wire, step: Int) {
-  require is_outline(spans, tree.parents), fits(tree, wire), 0 <= step < wire.route.size
-  decreases if step < inward_steps(wire) { inward_steps(wire) - step } else { step }
-
-  spec span = spans[tree.numbers[wire.route[step]]]
-  claim if wire.jumper is some(jumper) {
-    other = if step < jumper.inward_steps { jumper.second } else { jumper.first }
-    not (span.left <= end_number(tree, spans, other) <= span.right)
-  }
-
-  spec turn = inward_steps(wire)
-  if step + 1 < turn {
-    other_end_is_outside(tree, spans, wire, step + 1)
-  } else if step > turn {
-    other_end_is_outside(tree, spans, wire, step - 1)
-  } else if 0 < turn < wire.route.size {
-    exit_is_within(tree, spans, wire, turn - 1)
-    exit_is_within(tree, spans, wire, turn)
-  }
-}
-
 // Whether this is a branch's numbered layout, as far as the legs before end make it.
 spec fn Board.is_made_from(self, legs: [Leg], end: Int, branch: Str, wires: [Size]) -> Bool {
   opaque
