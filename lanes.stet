@@ -4,8 +4,8 @@
 
 import bitset { BitSet }
 
-// One of the positions that a wire has.
-data Spot { lane: Size, at: Size }
+// One of the bits that mark a wire.
+data Spot { lane: Size, bit: Size }
 
 pub type Lanes {
   pub readonly wires: List<List<Size>>,
@@ -44,7 +44,7 @@ pub fn Lanes.new(take wires: List<List<Size>>, wire_count: Size) -> Lanes {
     for at, wire in numbers {
       invariant spots.size == wire_count and are_spots_up_to(lane, at, spots, wires)
 
-      spots[wire].push(Spot { lane, at })
+      spots[wire].push(Spot { lane, bit: mirrored(at, numbers) })
     }
   }
 
@@ -70,34 +70,35 @@ pub fn Lanes.mark(edit self, wire: Size, is_down: Bool) {
   for done, spot in @spots[wire] {
     invariant every lane, bits in @marks {
       every bit: Int {
-        at = @wires[lane].size - 1 - bit
-        is_done = @spots[wire][..done].any(each => each.lane == lane and each.at == at)
+        is_done = @spots[wire][..done].any(each => each.lane == lane and each.bit == bit)
         bits.has(bit) == if is_done { is_down } else { (old @marks)[lane].has(bit) }
       }
     }
 
-    bit = mirrored(spot.at, @wires[spot.lane])
-    if is_down { @marks[spot.lane].add(bit) } else { @marks[spot.lane].remove(bit) }
+    if is_down { @marks[spot.lane].add(spot.bit) } else { @marks[spot.lane].remove(spot.bit) }
   }
 }
 
-pub fn Lanes.position(self, lane: Size, wire: Size) -> Size {
+fn Lanes.bit_of(self, lane: Size, wire: Size) -> Size {
   proved require lane < @wires.size and @wires[lane].has(wire)
-  claim @wires[lane].get(result) == wire
+  claim result < @wires[lane].size and @wires[lane][@wires[lane].size - 1 - result] == wire
 
   spots = @spots[wire]
-  spots[spots.partition_point(spot => spot.lane < lane)].at
+  spots[spots.partition_point(spot => spot.lane < lane)].bit
 }
 
-// Returns the nearest position on the left of the given one whose wire is down.
-pub fn Lanes.down_on_left(self, lane: Size, at: Size) -> Size? {
-  proved require lane < @wires.size and at < @wires[lane].size
+// Returns the position of the nearest wire on this one's left that's down.
+pub fn Lanes.down_on_left(self, lane: Size, wire: Size) -> Size? {
+  proved require lane < @wires.size and @wires[lane].has(wire)
+
+  spec at = @wires[lane].size - 1 - @bit_of(lane, wire)
+  claim @wires[lane].get(at) == wire
   claim if result is some(nearest) { nearest < at and @is_down(lane, nearest) }
   claim every left in 0..at {
     if @is_down(lane, left) { result is some(nearest) and left <= nearest }
   }
 
-  bit = try @marks[lane].first_from(mirrored(at, @wires[lane]) + 1)
+  bit = try @marks[lane].first_from(@bit_of(lane, wire) + 1)
   mirrored(bit, @wires[lane])
 }
 
@@ -107,8 +108,8 @@ spec fn are_spots_up_to(lane: Int, at: Int, spots: [List<Spot>], wires: [List<Si
     every spot in own {
       spot.lane <= lane
         and spot.lane < wires.size
-        and spot.at < wires[spot.lane].size
-        and wires[spot.lane][spot.at] == wire
+        and spot.bit < wires[spot.lane].size
+        and wires[spot.lane][wires[spot.lane].size - 1 - spot.bit] == wire
     }
   })
     and (every own in spots {
@@ -119,8 +120,9 @@ spec fn are_spots_up_to(lane: Int, at: Int, spots: [List<Spot>], wires: [List<Si
     and every done, numbers in wires {
       every position, wire in numbers {
         if done < lane or (done == lane and position < at) {
-          wire < spots.size
-            and any spot in spots[wire] { spot.lane == done and spot.at == position }
+          wire < spots.size and any spot in spots[wire] {
+            spot.lane == done and spot.bit == numbers.size - 1 - position
+          }
         }
       }
     }

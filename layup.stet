@@ -31,8 +31,9 @@ pub type Job = jobs.Job
 
 // One harness that's being built. It's unique because a copy would run each job a second time.
 pub unique type Assembly {
-  internal readonly progress: Progress,
-  internal readonly places: Places,
+  internal readonly board: read Board,
+  internal readonly progress: Progress,  // The record of the work, and what a bookmark saves.
+  places: Places,                        // An index of which wires are down, to make `place` fast.
   jobs: Jobs,
 }
   claim every branch: Text {
@@ -42,8 +43,9 @@ pub unique type Assembly {
       @progress.status(branch) != :waiting
     }
   }
-  claim identical(@places.board.wires, @progress.wires) and @places.follows(@progress.down)
-  claim every pub method { identical(@places.board, old @places.board) }
+  claim identical(@board.wires, @progress.wires)
+  claim identical(@places.board, @board) and @places.follows(@progress.down)
+  claim every pub method { identical(@board, old @board) }
   claim every pub method {
     identical(@progress.wires, old @progress.wires) and if fails { identical(self, old self) }
   }
@@ -71,7 +73,7 @@ pub fn assemble<R: Owned, E>(
   work: scope fn(edit Assembly) -> R fails E,
 ) -> R fails E {
   runs.keeping(() => {
-    var assembly = Assembly.start(formboard, job_for)
+    var assembly = Assembly.new(formboard, Progress.new(formboard.wires), job_for)
     work(edit assembly)
   })
 }
@@ -86,33 +88,24 @@ pub fn carry_on<R: Owned, E>(
   work: scope fn(edit Assembly) -> R fails E,
 ) -> R fails BookmarkError | E {
   runs.keeping(() => {
-    var assembly = Assembly.resume(formboard, bookmark, job_for)
+    var assembly = Assembly.new(formboard, bookmarks.restore(formboard, bookmark), job_for)
     work(edit assembly)
   })
 }
 
-fn Assembly.start(formboard: Board, job_for: fn(Str) -> Job) -> Assembly {
-  claim result.is_fresh(formboard)
+// Sets up the work that's left, whether on a new harness or after a restart.
+fn Assembly.new(formboard: Board, take so_far: Progress, job_for: fn(Str) -> Job) -> Assembly {
+  proved require identical(so_far.wires, formboard.wires)
+  claim identical(result.board, formboard) and identical(result.progress, old so_far)
 
-  start = Progress.new(formboard.wires)
-  Assembly {
-    progress: start,
-    places: Places.new(formboard),
-    jobs: Jobs.new(start.branches_with(:waiting), job_for),
-  }
-}
-
-fn Assembly.resume(formboard: Board, bookmark: Str, job_for: fn(Str) -> Job) -> Assembly
-    fails BookmarkError {
-  so_far = bookmarks.restore(formboard, bookmark)
-  places = Places.restored(formboard, so_far.down)
+  places = Places.new(formboard, so_far.down)
   jobs = Jobs.new(so_far.branches_with(:waiting), job_for)
-  Assembly { progress: so_far, places, jobs }
+  Assembly { board: formboard, progress: so_far, places, jobs }
 }
 
 // Returns text that `carry_on` can start from, in this run or another. It knows nothing of what's
 // reported later.
-pub fn Assembly.bookmark(self) -> Text { bookmarks.write(@places.board, @progress) }
+pub fn Assembly.bookmark(self) -> Text { bookmarks.write(@board, @progress) }
 
 // Reports that a wire is down, and runs the job of each branch that this completes for the first
 // time. Those run one after another, in the order of the wire's route. If the caller is canceled or
@@ -179,7 +172,7 @@ pub fn Assembly.place(self, wire: Str) -> List<Place> fails ReportError {
   }
 
   claim if succeeds {
-    every place in result { is_place(place, wire, @places.board, @progress.down) }
+    every place in result { is_place(place, wire, @board, @progress.down) }
   }
 
   if not @progress.wires.has(wire) { fail :unknown_wire(wire) }
@@ -237,7 +230,7 @@ fn Assembly.run_job(self, branch: Str) {
 
 // Whether it has this board's wires, none is down, and each branch with wires is waiting.
 internal spec fn Assembly.is_fresh(self, formboard: Board) -> Bool {
-  identical(@places.board, formboard)
+  identical(@board, formboard)
     and identical(@progress.wires, formboard.wires)
     and @progress.down.is_empty()
     and every branch: Text {

@@ -10,7 +10,7 @@ data Leg { wire: Size, is_inward: Bool, exit: Int, other_end: Int }
 type Group = jumper_from_left | ordinary | jumper_from_right
 
 // Returns the board's legs from left to right, or just those that lead through one branch.
-fn Board.sorted_legs(self, only_in: Str?) -> List<Leg> {
+inline fn Board.sorted_legs(self, only_in: Str?) -> List<Leg> {
   claim @are_sorted_legs(result, only_in)
 
   spans = spans_of(@tree)

@@ -7,29 +7,24 @@ import ./progress { runs_through }
 // In this branch, a wire goes just to the right of the one that's named, or else at the left edge.
 pub data Place { branch: Text, on_left: Text? }
 
+// The lanes' marks are a copy of `Progress.down`, which is the record. They're only here for speed,
+// and `follows` says that the two agree.
 pub type Places { pub readonly board: read Board, lanes: Lanes }
   claim @board.are_numbered_layouts(@lanes.wires) and @lanes.wire_count() == @board.wires.size
 
-pub fn Places.new(formboard: Board) -> Places {
-  claim identical(result.board, formboard)
-  claim every down: Set<Text> {
-    if down.is_empty() { result.follows(down) }
-  }
-
-  Places { board: formboard, lanes: Lanes.new(formboard.numbered_layouts(), formboard.wires.size) }
-}
-
 // Starts with these wires down.
-pub fn Places.restored(formboard: Board, down: Set<Text>) -> Places {
+pub fn Places.new(formboard: Board, down: Set<Text>) -> Places {
   from formboard
+  proved require every wire in down { formboard.wires.has(wire) }
   claim identical(result.board, formboard) and result.follows(down)
 
-  var places = Places.new(formboard)
-  for number in 0..formboard.wires.size {
-    invariant identical(places.board, formboard) and places.follows_up_to(number, down)
+  lanes = Lanes.new(formboard.numbered_layouts(), formboard.wires.size)
+  var places = Places { board: formboard, lanes }
+  for wire in down {
+    invariant identical(places.board, formboard)
+    invariant places.has_marked(name => down.has(name) and not _rest.has(name))
 
-    name = formboard.wires.key_at(number)
-    if down.has(name) { places.lanes.mark(number, is_down: true) }
+    places.lanes.mark(formboard.wires.position(wire) else never, is_down: true)
   }
 
   places
@@ -39,20 +34,14 @@ pub fn Places.restored(formboard: Board, down: Set<Text>) -> Places {
 pub spec fn Places.follows(self, down: Set<Text>) -> Bool {
   opaque
 
-  every lane, numbers in @lanes.wires {
-    every at, number in numbers {
-      number < @board.wires.size
-        and @lanes.is_down(lane, at) == down.has(@board.wires.key_at(number))
-    }
-  }
+  @has_marked(name => down.has(name))
 }
 
-// The same, but with the wires from this number on still marked as up.
-spec fn Places.follows_up_to(self, end: Int, down: Set<Text>) -> Bool {
+spec fn Places.has_marked(self, is_down: fn(Str) -> Bool) -> Bool {
   every lane, numbers in @lanes.wires {
     every at, number in numbers {
       number < @board.wires.size
-        and @lanes.is_down(lane, at) == (number < end and down.has(@board.wires.key_at(number)))
+        and @lanes.is_down(lane, at) == is_down(@board.wires.key_at(number))
     }
   }
 }
@@ -95,9 +84,7 @@ fn Places.in_branch(self, branch: Str, wire: Size) -> Place {
   }
 
   lane = @board.tree.numbers[branch]
-  nearest = @lanes.down_on_left(lane, @lanes.position(lane, wire))
-    else return Place { branch, on_left: none }
-
+  nearest = @lanes.down_on_left(lane, wire) else return Place { branch, on_left: none }
   Place { branch, on_left: @board.wires.key_at(@lanes.wires[lane][nearest]) }
 }
 

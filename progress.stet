@@ -23,12 +23,13 @@ ReportError is Shown {
 }
 
 // The wires of one branch. Those that aren't down are missing, and are kept by their numbers, which
-// are their positions among the board's wires.
+// are their positions among the board's wires. They could be worked out from `Progress.down`, but
+// then each report would have to look at every wire of each branch on its route.
 data Bundle { missing: Set<Size>, status: Status }
 
 pub type Progress {
   pub readonly wires: read Map<Text, Wire>,
-  pub readonly down: Set<Text>,
+  pub readonly down: Set<Text>,  // The record of which wires are down. Any other copy is for speed.
   bundles: Map<Text, Bundle>,
 }
   claim every _, wire in @wires {
@@ -64,11 +65,9 @@ pub fn Progress.new(wires: Map<Text, Wire>) -> Progress {
       }
     }
 
-    invariant every _, bundle in bundles {
-      bundle.status == :waiting and not bundle.missing.is_empty()
-    }
+    invariant are_all_waiting(bundles)
 
-    add_missing(edit bundles, number, wires.value_at(number).route)
+    add_to_bundles(edit bundles, number, wires.value_at(number).route)
   }
 
   prove every branch, bundle in bundles { is_in(wires, bundle.missing.key_at(0), branch) }
@@ -133,7 +132,7 @@ pub fn Progress.lay(edit self, wire: Str) -> List<Text> fails ReportError {
 
   number = @wires.position(wire) else fail :unknown_wire(wire)
   @down.add(wire)
-  due = remove_missing(edit @bundles, number, @wires.value_at(number).route)
+  due = lay_in_bundles(edit @bundles, number, @wires.value_at(number).route)
   proof complete_when_none_missing(self)
   due
 }
@@ -157,7 +156,7 @@ pub fn Progress.pull(edit self, wire: Str) fails ReportError {
 
   number = @wires.position(wire) else fail :unknown_wire(wire)
   @down.swap_remove(wire)
-  add_missing(edit @bundles, number, @wires.value_at(number).route)
+  pull_from_bundles(edit @bundles, number, @wires.value_at(number).route)
 }
 
 // Clears a branch's flag, provided that all of its wires are down again.
@@ -204,27 +203,42 @@ fn Progress.flag(edit self, branch: Str) fails ReportError {
   bundle.status = :needs_retaping
 }
 
-// Taped branches that lose the wire are flagged.
-fn add_missing(edit bundles: Map<Text, Bundle>, wire: Size, route: [Text]) {
-  claim gained_missing(old bundles, bundles, wire, route)
+// Adds a wire to the bundles of a new harness, and starts one for each branch that has none yet.
+fn add_to_bundles(edit bundles: Map<Text, Bundle>, wire: Size, route: [Text]) {
+  proved require are_all_waiting(bundles)
+  claim are_all_waiting(bundles) and gained_wire(old bundles, bundles, wire, route)
 
   for step, branch in route {
-    invariant gained_missing(old bundles, bundles, wire, route[..step])
+    invariant are_all_waiting(bundles) and gained_wire(old bundles, bundles, wire, route[..step])
 
-    edit bundle = bundles.get_or_insert(branch, Bundle { missing: Set(), status: :waiting })
+    edit bundle =
+      bundles.get_or_insert_by(branch, () => Bundle { missing: Set(), status: :waiting })
+    bundle.missing.add(wire)
+  }
+}
+
+// Taped branches that lose the wire are flagged.
+fn pull_from_bundles(edit bundles: Map<Text, Bundle>, wire: Size, route: [Text]) {
+  proved require every branch in route { bundles.has(branch) }
+  claim was_pulled(old bundles, bundles, wire, route)
+
+  for step, branch in route {
+    invariant was_pulled(old bundles, bundles, wire, route[..step])
+
+    edit bundle = bundles[branch]
     bundle.missing.add(wire)
     if bundle.status == :taped { bundle.status = :needs_retaping }
   }
 }
 
 // Returns the branches that become due.
-fn remove_missing(edit bundles: Map<Text, Bundle>, wire: Size, route: [Text]) -> List<Text> {
+fn lay_in_bundles(edit bundles: Map<Text, Bundle>, wire: Size, route: [Text]) -> List<Text> {
   proved require every branch in route { bundles.has(branch) }
-  claim lost_missing(old bundles, bundles, wire, route, result)
+  claim was_laid(old bundles, bundles, wire, route, result)
 
   var due = List<Text>()
   for step, branch in route {
-    invariant lost_missing(old bundles, bundles, wire, route[..step], due)
+    invariant was_laid(old bundles, bundles, wire, route[..step], due)
 
     edit bundle = bundles[branch]
     bundle.missing.swap_remove(wire)
@@ -272,11 +286,29 @@ spec fn is_missing(bundles: Map<Text, Bundle>, branch: Str, wire: Size) -> Bool 
   bundles.get(branch) is some(bundle) and bundle.missing.has(wire)
 }
 
+spec fn are_all_waiting(bundles: Map<Text, Bundle>) -> Bool {
+  every _, bundle in bundles { bundle.status == :waiting and not bundle.missing.is_empty() }
+}
+
+spec fn gained_wire(
+  before: Map<Text, Bundle>,
+  after: Map<Text, Bundle>,
+  wire: Size,
+  route: [Text],
+) -> Bool {
+  every branch: Text {
+    every other: Size {
+      is_missing(after, branch, other)
+        == (is_missing(before, branch, other) or (other == wire and route.has(branch)))
+    }
+  }
+}
+
 spec fn status_after_pull(status: Status) -> Status {
   if status == :taped { :needs_retaping } else { status }
 }
 
-spec fn gained_missing(
+spec fn was_pulled(
   before: Map<Text, Bundle>,
   after: Map<Text, Bundle>,
   wire: Size,
@@ -284,11 +316,12 @@ spec fn gained_missing(
 ) -> Bool {
   every branch: Text {
     if route.has(branch) {
-      after.get(branch) is some(bundle)
-        and bundle.status == status_after_pull(before.get(branch)?.status else :waiting)
+      before.get(branch) is some(was)
+        and after.get(branch) is some(bundle)
+        and bundle.status == status_after_pull(was.status)
         and bundle.missing.has(wire)
         and every other: Size {
-          other == wire or bundle.missing.has(other) == is_missing(before, branch, other)
+          other == wire or bundle.missing.has(other) == was.missing.has(other)
         }
     } else {
       identical(after.get(branch), before.get(branch))
@@ -296,7 +329,7 @@ spec fn gained_missing(
   }
 }
 
-spec fn lost_missing(
+spec fn was_laid(
   before: Map<Text, Bundle>,
   after: Map<Text, Bundle>,
   wire: Size,

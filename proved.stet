@@ -61,9 +61,9 @@ pub fn restart_changes_nothing(before: Assembly) fails BookmarkError {
   // As in starts_fresh, this rules out a job that's called without run_job.
   claim terminates
 
-  proof bookmarks.reads_back(before.places.board, before.progress)
-  layup.carry_on(before.places.board, before.bookmark(), idle_job, (edit after) => {
-    expect_as_before(after, before.progress, before.places.board)
+  proof bookmarks.reads_back(before.board, before.progress)
+  layup.carry_on(before.board, before.bookmark(), idle_job, (edit after) => {
+    expect_as_before(after, before.progress, before.board)
   })
 }
 
@@ -72,16 +72,11 @@ pub fn restart_keeps_place(before: Assembly, wire: Str) -> Bool fails BookmarkEr
   proved require before.progress.wires.has(wire)
   claim succeeds and result
 
-  proof bookmarks.reads_back(before.places.board, before.progress)
+  proof bookmarks.reads_back(before.board, before.progress)
   was = before.place(wire)
-  now = layup.carry_on(
-    before.places.board,
-    before.bookmark(),
-    idle_job,
-    (edit after) => after.place(wire),
-  )
+  now = layup.carry_on(before.board, before.bookmark(), idle_job, (edit after) => after.place(wire))
   prove every step in 0..was.size { now[step] == was[step] } by {
-    places.only_one_place(now[step], was[step], wire, before.places.board, before.progress.down)
+    places.only_one_place(now[step], was[step], wire, before.board, before.progress.down)
   }
 
   now == was
@@ -94,24 +89,22 @@ pub fn restart_asks_for_waiting_jobs(before: Assembly) fails BookmarkError {
       == if before.status(branch) == :waiting { 1 } else { 0 }
   }
 
-  proof bookmarks.reads_back(before.places.board, before.progress)
-  layup.carry_on(before.places.board, before.bookmark(), numbered_job, (edit _) => {})
+  proof bookmarks.reads_back(before.board, before.progress)
+  layup.carry_on(before.board, before.bookmark(), numbered_job, (edit _) => {})
   prove Serials.reserve.calls.map(call => call.args.branch)
-    == bookmarks.restore(before.places.board, before.bookmark()).branches_with(:waiting)
+    == bookmarks.restore(before.board, before.bookmark()).branches_with(:waiting)
 }
 
 // A bookmark is refused on a board that differs in any branch, wire or jumper.
 pub fn other_board_is_refused(before: Assembly, other: Board) fails BookmarkError {
-  proved require not other.is_same_as(before.places.board)
+  proved require not other.is_same_as(before.board)
   claim fails :another_board
 
-  prove other.plan() != before.places.board.plan() by {
-    if other.plan() == before.places.board.plan() {
-      board.plan_settles_board(other, before.places.board)
-    }
+  prove other.plan() != before.board.plan() by {
+    if other.plan() == before.board.plan() { board.plan_settles_board(other, before.board) }
   }
 
-  proof bookmarks.other_plan_is_refused(before.places.board, before.progress, other)
+  proof bookmarks.other_plan_is_refused(before.board, before.progress, other)
   layup.carry_on(other, before.bookmark(), idle_job, (edit _) => {})
 }
 
@@ -313,7 +306,7 @@ fn abandon() { fail Abandoned {} }
 fn begin_work() {}
 
 fn expect_as_before(after: Assembly, before: Progress, formboard: Board) {
-  proved require after.progress.is_like(before) and identical(after.places.board, formboard)
+  proved require after.progress.is_like(before) and identical(after.board, formboard)
 }
 
 fn expect_fresh(assembly: Assembly, formboard: Board) {
