@@ -3,7 +3,7 @@
 import crc
 import json { Json }
 import ./board { Board, Plan }
-import ./progress { Progress, settled_by_down_and_flagged }
+import ./progress { Progress, has_wires, settled_by_down_and_flagged }
 
 pub type BookmarkError = not_a_bookmark | another_board
 
@@ -58,7 +58,7 @@ pub proof fn reads_back(formboard: Board, progress: Progress) {
   spec flagged = progress.branches_with(:needs_retaping)
   prove progress.is_at(down, flagged)
   prove every wire in down { formboard.wires.has(wire) }
-  prove every branch in flagged { progress.has_wires(branch) }
+  prove every branch in flagged { has_wires(progress.wires, branch) }
   prove Progress.restored(formboard.wires, down, flagged) succeeds
   settled_by_down_and_flagged(
     Progress.restored(formboard.wires, down, flagged),

@@ -39,13 +39,13 @@ pub fn Board.layout(self, branch: Str) -> List<Wire> fails LookupError {
 pub fn Board.layouts(self) -> Map<Text, List<Text>> {
   claim result.keys() == @tree.numbers.keys()
   claim every branch, names in result { names == @layout(branch).map(wire => wire.name) } by {
-    only_one_layout(self, branch, names)
+    only_one_layout(self, branch, names, _ => true)
   }
 
   var layouts = Map<Text, List<Text>>()
   for number, wires in @numbered_layouts() {
     invariant layouts.keys() == @tree.numbers.keys()[..number]
-    invariant every branch, names in layouts { @is_layout(branch, names) }
+    invariant every branch, names in layouts { @is_layout(branch, names, _ => true) }
 
     branch = @tree.numbers.key_at(number)
     names = wires.map(wire => copy @wires.key_at(wire))

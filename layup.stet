@@ -11,7 +11,7 @@ import ./board
 import ./bookmarks
 import ./jobs { Jobs }
 import ./places { Places, is_place }
-import ./progress { Progress, runs_through }
+import ./progress { Progress, has_wires, runs_through }
 
 pub type Board = board.Board
 pub type BoardError = board.BoardError
@@ -181,7 +181,7 @@ pub fn Assembly.place(self, wire: Str) -> List<Place> fails ReportError {
 
 // Reports that a flagged branch was taped again. All of its wires have to be down.
 pub fn Assembly.mark_retaped(edit self, branch: Str) fails ReportError {
-  claim if not @progress.has_wires(branch) {
+  claim if not has_wires(@progress.wires, branch) {
     fails :no_bundle(branch)
   } else if @progress.is_complete(branch) {
     succeeds and @status(branch) == :taped
@@ -204,7 +204,7 @@ pub fn Assembly.mark_retaped(edit self, branch: Str) fails ReportError {
 
 // Returns none unless the branch has wires.
 pub fn Assembly.status(self, branch: Str) -> Status? {
-  claim (result is not none) == @progress.has_wires(branch)
+  claim (result is not none) == has_wires(@progress.wires, branch)
   claim if result == :taped { @progress.is_complete(branch) }
   claim if result == :waiting { not @progress.is_complete(branch) }
 
@@ -221,7 +221,7 @@ pub fn Assembly.branches_with(self, status: Status) -> List<Text> {
 
 fn Assembly.run_job(self, branch: Str) {
   // Nobody is told to tape a bundle that's missing a wire.
-  proved require @progress.has_wires(branch) and @progress.is_complete(branch)
+  proved require has_wires(@progress.wires, branch) and @progress.is_complete(branch)
   proved require @jobs.has(branch)
   claim Jobs.run.calls.size == 1 and Jobs.run(branch: branch) called
 
@@ -234,7 +234,7 @@ internal spec fn Assembly.is_fresh(self, formboard: Board) -> Bool {
     and identical(@progress.wires, formboard.wires)
     and @progress.down.is_empty()
     and every branch: Text {
-      if @progress.has_wires(branch) {
+      if has_wires(@progress.wires, branch) {
         @status(branch) == :waiting
       } else {
         @status(branch) is none

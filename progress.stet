@@ -36,7 +36,7 @@ pub type Progress {
     every branch in wire.route { @bundles.has(branch) }
   }
   claim every wire in @down { @wires.has(wire) }
-  claim every branch, _ in @bundles { @has_wires(branch) }
+  claim every branch, _ in @bundles { has_wires(@wires, branch) }
   claim every branch, bundle in @bundles {
     every wire: Size {
       bundle.missing.has(wire)
@@ -50,7 +50,7 @@ pub type Progress {
 pub fn Progress.new(wires: Map<Text, Wire>) -> Progress {
   claim identical(result.wires, wires) and result.down.is_empty()
   claim every branch: Text {
-    if result.has_wires(branch) {
+    if has_wires(result.wires, branch) {
       result.status(branch) == :waiting
     } else {
       result.status(branch) is none
@@ -78,9 +78,8 @@ pub fn Progress.new(wires: Map<Text, Wire>) -> Progress {
 pub fn Progress.restored(wires: Map<Text, Wire>, down: [Text], flagged: [Text]) -> Progress
     fails ReportError {
   claim succeeds
-    == ((every wire in down { wires.has(wire) }) and every branch in flagged {
-      any _, wire in wires { wire.route.has(branch) }
-    })
+    == ((every wire in down { wires.has(wire) })
+      and every branch in flagged { has_wires(wires, branch) })
 
   claim if succeeds {
     identical(result.wires, wires) and result.is_at(down, flagged)
@@ -105,7 +104,7 @@ pub fn Progress.restored(wires: Map<Text, Wire>, down: [Text], flagged: [Text]) 
 
 // Returns none unless the branch has wires.
 pub fn Progress.status(self, branch: Str) -> Status? {
-  claim (result is not none) == @has_wires(branch)
+  claim (result is not none) == has_wires(@wires, branch)
 
   @bundles.get(branch)?.status
 }
@@ -191,7 +190,7 @@ pub fn Progress.branches_with(self, status: Status) -> List<Text> {
 }
 
 fn Progress.flag(edit self, branch: Str) fails ReportError {
-  claim succeeds == @has_wires(branch)
+  claim succeeds == has_wires(@wires, branch)
   claim if succeeds { @status(branch) == :needs_retaping }
   claim every other: Text {
     other == branch or @status(other) == (old self).status(other)
@@ -270,8 +269,8 @@ pub spec fn Progress.is_complete(self, branch: Str) -> Bool {
   }
 }
 
-pub spec fn Progress.has_wires(self, branch: Str) -> Bool {
-  any _, wire in @wires { wire.route.has(branch) }
+pub spec fn has_wires(wires: Map<Text, Wire>, branch: Str) -> Bool {
+  any _, wire in wires { wire.route.has(branch) }
 }
 
 pub spec fn runs_through(wires: Map<Text, Wire>, wire: Str, branch: Str) -> Bool {

@@ -7,7 +7,7 @@ import ./bookmarks
 import ./jobs { call_once }
 import ./layup { Assembly, Board, BookmarkError, Job, ReportError }
 import ./places { Place, is_place }
-import ./progress { Progress, runs_through }
+import ./progress { Progress, has_wires }
 
 pub type Report = laid(Text) | pulled(Text) | retaped(Text)
 
@@ -43,7 +43,7 @@ pub fn failure_ends_assembly(formboard: Board) fails Abandoned {
 pub fn asks_for_each_job_once(formboard: Board) {
   claim every branch: Text {
     Serials.reserve.calls.map(call => call.args.branch).count_of(branch)
-      == if has_wires(formboard, branch) { 1 } else { 0 }
+      == if has_wires(formboard.wires, branch) { 1 } else { 0 }
   }
 
   layup.assemble(formboard, numbered_job, (edit _) => {})
@@ -131,7 +131,7 @@ pub fn order_tapes_every_branch(formboard: Board, watched: Str) {
   claim succeeds
   claim if succeeds {
     Assembly.run_job(branch: watched).calls.size
-      == if has_wires(formboard, watched) { 1 } else { 0 }
+      == if has_wires(formboard.wires, watched) { 1 } else { 0 }
   }
 
   layup.assemble(formboard, idle_job, (edit assembly) => lay_all(edit assembly, formboard, watched))
@@ -175,7 +175,7 @@ pub fn places_make_layout(
 
   var row = List<Text>()
   for report in reports {
-    invariant is_row(row, watched, formboard, assembly.progress.down)
+    invariant formboard.is_layout(watched, row, name => assembly.progress.down.has(name))
 
     match report {
       :laid(wire) => {
@@ -194,7 +194,7 @@ pub fn places_make_layout(
     }
   }
 
-  proof row_is_layout(row, watched, formboard, assembly.progress.down)
+  proof board.only_one_layout(formboard, watched, row, name => assembly.progress.down.has(name))
   row
 }
 
@@ -205,11 +205,10 @@ fn put_in_place(
   formboard: Board,
   down: ProofOnly<Set<Text>>,
 ) {
-  proved require is_row(row, place.branch, formboard, down)
-    and is_place(place, wire, formboard, down)
-  proved require formboard.wires.has(wire)
+  proved require formboard.is_layout(place.branch, row, name => down.has(name))
+  proved require formboard.wires.has(wire) and is_place(place, wire, formboard, down)
   claim every name: Text { row.has(name) == (name == wire or (old row).has(name)) }
-  claim is_in_order(row, place.branch, formboard)
+  claim formboard.is_in_order(place.branch, row)
 
   row.retain(name => name != wire)
   at = if place.on_left is some(nearest) { (row.find(nearest) else never) + 1 } else { 0 }
@@ -222,38 +221,6 @@ fn put_in_place(
   prove every left in 0..at { formboard.lies_left(place.branch, row[left], wire) }
   prove every right in at..row.size { formboard.lies_left(place.branch, wire, row[right]) }
   row.insert(at, wire)
-}
-
-// Whether these are just the wires that are down in a branch, in the order of its layout.
-spec fn is_row(row: [Text], branch: Str, formboard: Board, down: Set<Text>) -> Bool {
-  is_in_order(row, branch, formboard) and every name: Text {
-    row.has(name) == (down.has(name) and runs_through(formboard.wires, name, branch))
-  }
-}
-
-spec fn is_in_order(row: [Text], branch: Str, formboard: Board) -> Bool {
-  every right in 0..row.size {
-    every left in 0..right { formboard.lies_left(branch, row[left], row[right]) }
-  }
-}
-
-proof fn row_is_layout(row: [Text], branch: Str, formboard: Board, down: Set<Text>) {
-  require is_row(row, branch, formboard, down), formboard.tree.has(branch)
-
-  spec names = formboard.layout(branch).map(wire => wire.name)
-  claim row == names.filter(name => down.has(name))
-
-  prove is_in_order(names, branch, formboard)
-  prove every name: Text {
-    names.has(name) == runs_through(formboard.wires, name, branch)
-  }
-
-  prove is_row(names.filter(name => down.has(name)), branch, formboard, down)
-  same_members_sorted(
-    row,
-    names.filter(name => down.has(name)),
-    (a, b) => formboard.lies_left(branch, a, b),
-  )
 }
 
 // A report that's refused is skipped, so that the rules cover what comes after one.
@@ -276,7 +243,7 @@ fn lay_all(edit assembly: Assembly, formboard: Board, watched: Str) {
   claim succeeds
   claim if succeeds {
     Assembly.run_job(branch: watched).calls.size
-      == if has_wires(formboard, watched) { 1 } else { 0 }
+      == if has_wires(formboard.wires, watched) { 1 } else { 0 }
   }
 
   spec at_first = assembly.runs_so_far(watched)
@@ -311,8 +278,4 @@ fn expect_as_before(after: Assembly, before: Progress, formboard: Board) {
 
 fn expect_fresh(assembly: Assembly, formboard: Board) {
   proved require assembly.is_fresh(formboard)
-}
-
-spec fn has_wires(formboard: Board, branch: Str) -> Bool {
-  any _, wire in formboard.wires { wire.route.has(branch) }
 }

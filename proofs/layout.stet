@@ -175,29 +175,48 @@ proof fn layout_is_whole(board: Board, legs: [Leg], branch: Str, wires: [Size]) 
   claim board.is_numbered_layout(branch, wires)
 }
 
-// Whether these are the names of just the wires in a branch, from left to right.
-spec fn Board.is_layout(self, branch: Str, names: [Text]) -> Bool {
+// Whether these are the names of just the wires in a branch that are present, from left to right.
+internal spec fn Board.is_layout(
+  self,
+  branch: Str,
+  names: [Text],
+  is_present: fn(Str) -> Bool,
+) -> Bool {
   opaque
 
-  (every name: Text {
-    names.has(name) == (@wires.get(name) is some(wire) and wire.route.has(branch))
-  })
-    and every right in 0..names.size {
-      every left in 0..right { @lies_left(branch, names[left], names[right]) }
-    }
+  @is_in_order(branch, names) and every name: Text {
+    names.has(name)
+      == (is_present(name) and @wires.get(name) is some(wire) and wire.route.has(branch))
+  }
+}
+
+internal spec fn Board.is_in_order(self, branch: Str, names: [Text]) -> Bool {
+  every right in 0..names.size {
+    every left in 0..right { @lies_left(branch, names[left], names[right]) }
+  }
 }
 
 proof fn names_make_layout(board: Board, branch: Str, wires: [Size], names: [Text]) {
   require board.is_numbered_layout(branch, wires), names.size == wires.size
   require every at, name in names { name == board.wires.key_at(wires[at]) }
-  claim board.is_layout(branch, names)
+  claim board.is_layout(branch, names, _ => true)
 }
 
-proof fn only_one_layout(board: Board, branch: Str, names: [Text]) {
-  require board.is_layout(branch, names), board.tree.has(branch)
+// The same wires can only be put in order one way. So however such a list was made, it's what
+// `layout` gives, without the wires that are absent.
+internal proof fn only_one_layout(
+  board: Board,
+  branch: Str,
+  names: [Text],
+  is_present: fn(Str) -> Bool,
+) {
+  require board.is_layout(branch, names, is_present), board.tree.has(branch)
 
-  spec asked = board.layout(branch).map(wire => wire.name)
-  claim names == asked
+  spec all = board.layout(branch).map(wire => wire.name)
+  spec present = all.filter(name => is_present(name))
+  claim names == present
 
-  same_members_sorted(names, asked, (a, b) => board.lies_left(branch, a, b))
+  prove board.is_layout(branch, all, _ => true)
+  prove board.is_layout(branch, present, is_present)
+  same_members_sorted(names, present, (a, b) => board.lies_left(branch, a, b))
 }
