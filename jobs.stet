@@ -34,6 +34,6 @@ pub fn Jobs.run(self, branch: Str) {
   _ = tasks.is_canceled()
 }
 
-// A proof can follow a closure. So this takes any function, and proved.stet shows that it calls it
-// once.
+// A proof can follow a closure. So this takes any function, and `calls_job_once` shows that it
+// calls it once.
 pub fn call_once(job: fn()) { job() }
