@@ -20,7 +20,7 @@ fn labels_due(down: [Wire], wire: Wire) -> List<Text> {
     .map(branch => "label: {branch}")
 }
 
-// Standard output, which loses the label that's tried at a given turn, counting from 0.
+// Standard output, which loses the label of a given try, counting from 0.
 shared type Printer { jam_at: Int? = none, tries: Int = 0, labels: List<Text> = [] }
 
 fn Printer.accept(edit self, line: Str) -> Bool {
@@ -64,11 +64,11 @@ SlowOutput is Stdout {
 
 data Outcome { exit_code: u8, labels: List<Text> = [], errors: List<Text> = [] }
 
-type Turn = Int where 0 <= it < 2
+type Try = Int where 0 <= it < 2
 
 type Wires = List<Wire> where it.size <= 3
 
-data Run { wires: Wires, jam_at: Turn? = none }
+data Run { wires: Wires, jam_at: Try? = none }
 
 fn Run.perform(self, print_time: Duration = 0s) -> Outcome {
   var printer = Printer { jam_at: @jam_at }, log = FakeLog.new()
@@ -154,12 +154,8 @@ test "each run prints, saves and fails as it does on paper" (steps: Steps)
 
 test "a harness whose wires are all down isn't finished while a branch is flagged"
     with Fs, Disk, FileInfo, FileControl = FakeDisk.new() {
-  var board = Board.new("trunk")
-  board.add_branch("dash", parent: "trunk")
-  board.add_wire("radio", ["trunk", "dash"], :left)
-  board.add_wire("horn", ["trunk"], :right)
   layup.assemble(
-    board,
+    build_board(),
     _ => () => {},
     (edit assembly) => {
       for wire in ["radio", "horn"] { assembly.lay(wire) }
