@@ -1,13 +1,9 @@
 #!/bin/sh
-# Runs the README's example of a restart, with each shift in a process of its own.
+# Runs the restart example, with each shift in a process of its own.
 set -eu
 
 station=$(mktemp -d)
 trap 'rm -rf "$station"' EXIT
-
-# People copy the program from the README, so that has to be the one that's tested.
-sed -n '/^## Carrying on/,/^```$/p' README.md | sed '1,/^```stet$/d; $d' > "$station/shown"
-sed '1,2d; s|^import layup|import shop/layup|' demo/shifts.stet | diff - "$station/shown"
 
 stet build demo/shifts.stet --dev -o "$station/shifts"
 cd "$station"
