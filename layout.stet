@@ -64,7 +64,6 @@ internal fn Board.numbered_layouts(self) -> List<List<Size>> {
   legs = @sorted_legs(only_in: none)
   var layouts = List.filled(@tree.parents.size, List<Size>())
   for at, leg in legs {
-    invariant layouts.size == @tree.parents.size
     invariant every number, wires in layouts {
       @is_made_from(legs, at, @tree.numbers.key_at(number), wires)
     }

@@ -21,7 +21,6 @@ pub fn Places.new(formboard: Board, down: Set<Text>) -> Places {
   lanes = Lanes.new(formboard.numbered_layouts(), formboard.wires.size)
   var places = Places { board: formboard, lanes }
   for wire in down {
-    invariant identical(places.board, formboard)
     invariant places.has_marked(name => down.has(name) and not _rest.has(name))
 
     places.lanes.mark(formboard.wires.position(wire) else never, is_down: true)

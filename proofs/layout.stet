@@ -65,19 +65,23 @@ proof fn legs_make_layout(board: Board, branch: Str, legs: [Leg]) {
   }
 }
 
-// Two legs in one branch belong to different wires, since no route has a branch twice. And a wire's
-// rank is made of the same four things that its leg is sorted by, so the two orders agree.
+// In one branch, the order of legs is the order of their wires' ranks.
 proof fn legs_follow_ranks(board: Board, branch: Str, a: Leg, b: Leg) {
   require board.is_leg(a, branch), board.is_leg(b, branch)
   require (a.wire, a.is_inward) != (b.wire, b.is_inward), not is_left_of(b, a)
   claim board.rank_in(branch, a.wire) < board.rank_in(branch, b.wire)
 
+  // A wire's rank is made of the same four things that its leg is sorted by, so the legs can only
+  // tie if they belong to one wire.
+  prove a.wire == b.wire or board.rank_in(branch, a.wire) < board.rank_in(branch, b.wire) by {
+    rank_of_leg(board, branch, a)
+    rank_of_leg(board, branch, b)
+  }
+
+  // They don't, since that wire would run through this branch twice.
   route_has_no_repeats(board.tree, board.wires.value_at(a.wire))
-  rank_of_leg(board, branch, a)
-  rank_of_leg(board, branch, b)
 }
 
-// A rank starts with an exit, and wires leave a branch in the order of their exits.
 proof fn ranked_wires_never_cross(board: Board, branch: Str, left: Size, right: Size) {
   require left < board.wires.size, right < board.wires.size
   require board.rank_in(branch, left) < board.rank_in(branch, right)
@@ -86,6 +90,7 @@ proof fn ranked_wires_never_cross(board: Board, branch: Str, left: Size, right: 
   spec on_right = board.wires.value_at(right)
   claim never_cross_in(board.tree, branch, on_left, on_right)
 
+  // A rank starts with an exit, and wires leave a branch in the order of their exits.
   prove every a in 0..on_left.route.size {
     every b in 0..on_right.route.size {
       if on_left.route[a] == branch and on_right.route[b] == branch {
